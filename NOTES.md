@@ -1,0 +1,22 @@
+# Notes
+
+## Open questions about the spec
+- **Is wind exactly at a limit safe?** The spec says both "under a limit" and "within those limits".
+  We take the safer reading: wind at the limit is too strong.
+- **Does each limit hold for the whole visit, or for its own stage?** We hold each stage to its own
+  limit. So if the work's limit is above the descent's, a crew may work through wind in which it
+  couldn't come down early. To rule that out, give the work a limit no higher than the descent's.
+- **May a crew land at the very minute that its window closes?** We allow it, since the forecast for
+  that minute is still under the limit. No margin is added, so put any in the descent's minutes.
+- **May two crews be on one tower at once?** The spec doesn't say. We never book that, since one
+  crew's work can endanger the other.
+
+## Rules that must always hold
+1. Nobody climbs, works or descends in wind that is at or over that stage's limit, so a crew that
+   goes up always has time to get back down.
+2. Nobody is up a tower during a gap in the forecast, before it starts or after it ends.
+3. No crew is in two places at once, or short of time to travel between turbines.
+4. A crew gets only jobs that it has the skills for, and that fit in one of its shifts.
+5. No job is left out or made to wait, unless the weather, the crews or a job that is at least as
+   urgent stands in its way.
+6. Every job is either booked once, or left out with a reason that is true.
