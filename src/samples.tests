@@ -1,6 +1,9 @@
 // Short ways to build the values that tests in several modules need.
+import ./crews { Crew, Shift }
 import ./forecast { Forecast, Reading, Speed }
 import ./jobs { Job, Priority, Stage, StageMinutes }
+import ./site { Site }
+import ./timeline { Minute }
 
 // Returns a forecast with a reading for each hour, from minute 0.
 pub fn hourly(winds: [Speed?]) -> Forecast {
@@ -23,4 +26,11 @@ pub fn sample_job(
     work: Stage { minutes: work, wind_limit: 10.0 },
     descent: ladder,
   }
+}
+
+// Returns a site where every trip takes ten minutes.
+pub fn sample_site() -> Site { Site.new(["quay", "T1", "T2", "T3"], 10) }
+
+pub fn sample_crew(name: Str, skills: [Text] = [], shift_end: Minute = 720) -> Crew {
+  Crew { name, base: "quay", skills, shifts: [Shift { start: 0, end: shift_end }] }
 }

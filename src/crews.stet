@@ -1,0 +1,33 @@
+// A crew, and when its skills and shifts allow a job.
+import ./jobs { Job }
+import ./site { Site }
+import ./timeline { Minute, Span, Times }
+
+pub data Shift { start: Minute, end: Minute } where start < end
+
+// A crew begins and ends each shift at its base.
+pub data Crew { name: Text, base: Text, skills: List<Text> = [], shifts: List<Shift> }
+
+pub fn Crew.is_qualified(self, job: Job) -> Bool {
+  claim result == every skill in job.skills { @skills.has(skill) }
+
+  job.skills.all(skill => @skills.has(skill))
+}
+
+// The crew has the skills, and one shift has time for the trip out, the job and the trip back.
+pub spec fn Crew.can_start(self, site: Site, job: Job, start: Int) -> Bool {
+  @is_qualified(job) and any shift in @shifts {
+    shift.start + site.travel(@base, job.turbine) <= start
+      and start + job.minutes() + site.travel(job.turbine, @base) <= shift.end
+  }
+}
+
+// Returns the times at which the crew could start the job, if it had no others.
+pub fn Crew.possible_starts(self, site: Site, job: Job) -> Times {
+  claim every start: Int { result.has(start) == @can_start(site, job, start) }
+
+  if not @is_qualified(job) { return Times.of([]) }
+  before = site.travel(@base, job.turbine)
+  after = job.minutes() + site.travel(job.turbine, @base)
+  Times.of(@shifts.map(shift => Span { start: shift.start + before, end: shift.end - after + 1 }))
+}
