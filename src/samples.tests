@@ -2,6 +2,7 @@
 import ./crews { Crew, Shift }
 import ./forecast { Forecast, Reading, Speed }
 import ./jobs { Job, Priority, Stage, StageMinutes }
+import ./request { Request }
 import ./site { Site }
 import ./timeline { Minute }
 
@@ -33,4 +34,9 @@ pub fn sample_site() -> Site { Site.new(["quay", "T1", "T2", "T3"], 10) }
 
 pub fn sample_crew(name: Str, skills: [Text] = [], shift_end: Minute = 720) -> Crew {
   Crew { name, base: "quay", skills, shifts: [Shift { start: 0, end: shift_end }] }
+}
+
+// Returns a request at the sample site, with the same light wind for this many hours.
+pub fn calm_request(hours: Size, crews: [Crew], jobs: [Job]) -> Request {
+  Request.new(hourly(List<Speed?>.filled(hours + 1, 5.0)), sample_site(), crews, jobs)
 }

@@ -1,0 +1,159 @@
+// Books jobs one at a time, the most urgent first, each as early as it can go.
+import ./request { Request }
+import ./rules { Booking, clash, is_improved_by, is_served_fairly, is_sound, is_workable }
+import ./timeline { Span, Times, covers }
+
+// When each crew could start each job, if there were no other jobs.
+pub type Openings { pub readonly request: read Request, pub readonly starts: List<List<Times>> }
+  claim @starts.size == @request.jobs.size
+  claim every job in 0..@starts.size { are_openings(@request, job, @starts[job]) }
+
+spec fn are_openings(request: Request, job: Int, by_crew: [Times]) -> Bool {
+  by_crew.size == request.crews.size and every booking: Booking {
+    is_workable(request, job, booking)
+      == (booking.crew < by_crew.size and by_crew[booking.crew].has(booking.start))
+  }
+}
+
+pub fn Openings.new(request: Request) -> Openings {
+  claim identical(result.request, request)
+
+  Openings { request, starts: List.filled_by(request.jobs.size, job => openings_of(request, job)) }
+}
+
+fn openings_of(request: Request, job: Size) -> List<Times> {
+  require job < request.jobs.size
+  claim are_openings(request, job, result)
+
+  safe = request.jobs[job].safe_starts(request.forecast)
+  request.crews.map(
+    crew => safe.intersection(crew.possible_starts(request.site, request.jobs[job]))
+  )
+}
+
+// Settles the choices that priority and start times leave open. Whatever it holds, a schedule keeps
+// every rule.
+pub data Preferences {
+  job_boosts: List<Int>,  // Among jobs of one priority, a higher boost is booked first.
+  crew_costs: List<Int>,  // Among crews that could start a job equally soon, the cheapest gets it.
+}
+
+// Returns a booking for each job, or none where it doesn't fit.
+pub fn Openings.book_all(self, preferences: Preferences) -> List<Booking?> {
+  claim is_sound(@request, result)
+  claim every job in 0..result.size { is_served_fairly(@request, result, job) }
+
+  order = turn_order(@request, preferences.job_boosts)
+  var bookings = List<Booking?>.filled(order.size, none)
+  for turn, job in order {
+    invariant is_sound(@request, bookings)
+    invariant every later in turn..order.size { bookings[order[later]] is none }
+    invariant every done in 0..turn { is_served_fairly(@request, bookings, order[done]) }
+
+    bookings[job] = @earliest_booking(bookings, job, preferences.crew_costs)
+  }
+
+  bookings
+}
+
+// Returns the position of each job, the most urgent first.
+fn turn_order(request: Request, boosts: [Int]) -> List<Size> {
+  claim result.size == request.jobs.size
+  claim every job in result { job < request.jobs.size }
+  claim every job in 0..result.size { result.has(job) }
+  claim every later in 0..result.size {
+    every earlier in 0..later {
+      result[earlier] != result[later]
+        and request.jobs[result[earlier]].priority <= request.jobs[result[later]].priority
+    }
+  }
+
+  List<Size>
+    .filled_by(request.jobs.size, job => job)
+    .sorted_by(job => (request.jobs[job].priority, -boosts[job]))
+}
+
+fn Openings.earliest_booking(self, bookings: [Booking?], job: Size, crew_costs: [Int]) -> Booking? {
+  require job < bookings.size, bookings.size == @request.jobs.size
+  claim if result is some(found) {
+    is_workable(@request, job, found) and not is_blocked(@request, bookings, job, found)
+  }
+
+  claim every other: Booking {
+    if is_workable(@request, job, other) and is_improved_by(result, other) {
+      is_blocked(@request, bookings, job, other)
+    }
+  }
+
+  var best: Booking? = none
+  for crew, open in @starts[job] {
+    invariant if best is some(found) {
+      is_workable(@request, job, found) and not is_blocked(@request, bookings, job, found)
+    }
+
+    invariant every other: Booking {
+      if other.crew < crew and is_workable(@request, job, other) and is_improved_by(best, other) {
+        is_blocked(@request, bookings, job, other)
+      }
+    }
+
+    if open.spans.is_empty() { continue }
+    start = open.first_outside(blocked_starts(@request, bookings, job, crew)) else continue
+    if best is some(held) and (held.start, crew_costs[held.crew]) <= (start, crew_costs[crew]) {
+      continue
+    }
+
+    best = Booking { crew, start }
+  }
+
+  best
+}
+
+spec fn is_blocked(request: Request, bookings: [Booking?], job: Int, booking: Booking) -> Bool {
+  any rival in 0..bookings.size {
+    bookings[rival] is some(theirs) and clash(request, job, booking, rival, theirs)
+  }
+}
+
+// Returns the starts at which this crew can't do the job, because of the bookings already made.
+fn blocked_starts(request: Request, bookings: [Booking?], job: Size, crew: Size) -> Times {
+  require job < bookings.size, bookings.size == request.jobs.size
+  claim every start: Int {
+    result.has(start) == is_blocked(request, bookings, job, Booking { crew, start })
+  }
+
+  var blocked = List<Span>()
+  for rival, booking in bookings {
+    invariant every start: Int {
+      covers(blocked, start) == is_blocked(request, bookings[..rival], job, Booking { crew, start })
+    }
+
+    theirs = booking else continue
+    if clashing_starts(request, job, crew, rival, theirs) is some(span) { blocked.push(span) }
+  }
+
+  Times.of(blocked)
+}
+
+// Returns the starts that one booking rules out, or none if it has another crew and another tower.
+pub fn clashing_starts(
+  request: Request,
+  job: Size,
+  crew: Size,
+  rival: Size,
+  theirs: Booking,
+) -> Span? {
+  require job < request.jobs.size, rival < request.jobs.size
+  claim every start: Int {
+    clash(request, job, Booking { crew, start }, rival, theirs)
+      == (result is some(span) and span.start <= start < span.end)
+  }
+
+  a = request.jobs[job]
+  b = request.jobs[rival]
+  if crew != theirs.crew and a.turbine != b.turbine { return none }
+  Span {
+    start: theirs.start - request.site.travel(a.turbine, b.turbine) - a.minutes() + 1,
+    end: theirs.start + b.minutes() + request.site.travel(b.turbine, a.turbine),
+  }
+}
