@@ -97,7 +97,7 @@ fn Openings.earliest_booking(self, bookings: [Booking?], job: Size, crew_costs: 
       }
     }
 
-    if open.spans.is_empty() { continue }
+    if open.is_empty() { continue }
     start = open.first_outside(blocked_starts(@request, bookings, job, crew)) else continue
     if best is some(held) and (held.start, crew_costs[held.crew]) <= (start, crew_costs[crew]) {
       continue

@@ -54,6 +54,8 @@ pub fn Times.of(spans: [Span]) -> Times {
   Times { spans: merged }
 }
 
+pub fn Times.is_empty(self) -> Bool { @spans.is_empty() }
+
 pub fn Times.first(self) -> Int? {
   claim if result is some(first) { @has(first) }
   claim every minute: Int {

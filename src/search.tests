@@ -1,0 +1,48 @@
+import ./jobs { Job, Stage }
+import ./samples { calm_request, hourly, sample_crew, sample_job, sample_site }
+
+fn booked_names(request: Request) -> List<Text> {
+  var names = List<Text>()
+  for job, booking in best_bookings(Openings.new(request)) {
+    if booking is not none { names.push(request.jobs[job].name) }
+  }
+
+  names
+}
+
+test "a job that needs the calmest spell gets it, when its equal could go later" {
+  blade = Job { ..sample_job("blade"), work: Stage { minutes: 60, wind_limit: 6.0 } }
+  forecast = hourly([5.0, 5.0, 5.0, 8.0, 8.0, 8.0])
+  request = Request.new(forecast, sample_site(), [sample_crew("Ada")], [sample_job("oil"), blade])
+  expect booked_names(request) == ["oil", "blade"]
+}
+
+test "an urgent job that anyone could do leaves the specialist free" {
+  crews = [sample_crew("Ada", ["wiring"]), sample_crew("Bo", ["rope"])]
+  cable = Job { ..sample_job("cable", "T2", priority: 2), skills: ["wiring"] }
+  expect booked_names(calm_request(3, crews, [sample_job("oil"), cable])) == ["oil", "cable"]
+}
+
+test "two short jobs beat a long one of their priority, but not a more urgent one" {
+  shorts = [sample_job("a", priority: 2), sample_job("b", priority: 2)]
+  for (priority, expected) in [(2, "a b"), (1, "long")] {
+    jobs = [sample_job("long", priority: priority, work: 180), shorts[0], shorts[1]]
+    expect booked_names(calm_request(5, [sample_crew("Ada")], jobs)).join(" ") == expected
+  }
+}
+
+test "between equals, the job that's listed first wins" {
+  jobs = [sample_job("a", work: 70), sample_job("b")]
+  expect booked_names(calm_request(3, [sample_crew("Ada")], jobs)) == ["a"]
+}
+
+test "one job left out is worse than any number of less urgent ones" {
+  request = calm_request(
+    3,
+    [],
+    [sample_job("a"), sample_job("b", priority: 2), sample_job("c", priority: 3)],
+  )
+  booked = Booking { crew: 0, start: 0 }
+  expect shortfall(request, [booked, none, none]) < shortfall(request, [none, booked, booked])
+  expect shortfall(request, [booked, none, booked]) < shortfall(request, [booked, none, none])
+}
