@@ -75,6 +75,13 @@ pub fn Forecast.windows(self, limit: Speed) -> Times {
   Times.of(calm)
 }
 
+// Returns the first minute, from this one on, that isn't calm. That's when its window closes.
+pub fn Forecast.calm_until(self, minute: Int, limit: Speed) -> Int {
+  claim minute <= result and @stays_calm(minute, result, limit) and not @is_calm(result, limit)
+
+  @windows(limit).span_at(minute)?.end else minute
+}
+
 fn Reading.is_under(self, limit: Speed) -> Bool { @wind is some(wind) and wind < limit }
 
 // What a crew that is aloft from `start` to `end` relies on, however the wind between readings is
@@ -100,4 +107,20 @@ pub proof fn calm_is_harmless(forecast: Forecast, start: Int, end: Int, limit: S
   prove every reading in forecast.readings {
     if start <= reading.at < end { forecast.is_calm(reading.at, limit) }
   }
+}
+
+// What keeps a minute from being calm. `wind` holds a reading on one side of it.
+pub type Hazard = wind(speed: Speed, at: Minute) | gap | outside_forecast
+
+// Returns none if the minute is calm.
+pub fn Forecast.hazard_at(self, minute: Int, limit: Speed) -> Hazard? {
+  next = @readings.partition_point(reading => reading.at <= minute)
+  if next == 0 or next == @readings.size { return :outside_forecast }
+  if @readings[next].at - @readings[next - 1].at > @max_step { return :gap }
+  for reading in @readings[next - 1..next + 1] {
+    wind = reading.wind else return :gap
+    if wind >= limit { return :wind(wind, reading.at) }
+  }
+
+  none
 }

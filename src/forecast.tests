@@ -35,3 +35,12 @@ test "two readings for one time are refused" {
 test "a placeholder for missing data isn't a speed" {
   expect Speed.of(each(-999.0, 0.0 / 0.0, F64.infinity())) is none
 }
+
+test "a minute that isn't calm has its hazard named" {
+  forecast = hourly([5.0, 5.0, 12.0, 5.0, none])
+  expect forecast.hazard_at(59, 10.0) is none
+  expect forecast.hazard_at(each(60, 179), 10.0) == :wind(12.0, 120)
+  expect forecast.hazard_at(180, 10.0) == :gap
+  expect forecast.hazard_at(each(-1, 240), 10.0) == :outside_forecast
+  expect Forecast.new(forecast.readings, 59).hazard_at(0, 10.0) == :gap
+}

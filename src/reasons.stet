@@ -1,0 +1,145 @@
+// Explains why a job was left out.
+import ./booking { Openings, clashing_starts }
+import ./forecast { Forecast, Hazard }
+import ./jobs { Job }
+import ./request { Request }
+import ./rules { Booking, clash, is_served_fairly, is_workable }
+
+// A job gets the first of these that applies.
+pub type Reason =
+  | no_qualified_crew
+  | no_window_for_work
+  | no_window_for_climb  // The work fits somewhere, but never after a calm climb.
+  | no_time_to_descend(NearMiss)
+  | no_crew_on_shift(first_safe_start: Int)
+  | crowded_out(first_opening: Booking, rivals: List<Size>)
+
+// The first start at which the climb and the work would fit. From `closes`, the descent wouldn't.
+pub data NearMiss { start: Int, closes: Int, hazard: Hazard }
+
+// What each reason says about a job.
+pub spec fn is_true(reason: Reason, request: Request, bookings: [Booking?], index: Int) -> Bool {
+  if not (0 <= index < request.jobs.size and bookings.size == request.jobs.size) { return false }
+  (job, forecast) = (request.jobs[index], request.forecast)
+  match reason {
+    :no_qualified_crew => every crew in request.crews { not crew.is_qualified(job) }
+    :no_window_for_work => every start: Int { not work_fits(job, forecast, start) }
+    :no_window_for_climb => every start: Int { not climb_and_work_fit(job, forecast, start) }
+    :no_time_to_descend(miss) => is_near_miss(job, forecast, miss)
+      and every start: Int { not job.is_safe_at(forecast, start) }
+    :no_crew_on_shift(start) => job.is_safe_at(forecast, start)
+      and every booking: Booking { not is_workable(request, index, booking) }
+    :crowded_out(opening, rivals) => is_workable(request, index, opening)
+      and rivals.size > 0
+      and every rival in rivals { is_in_the_way(request, bookings, index, opening, rival) }
+  }
+}
+
+spec fn work_fits(job: Job, forecast: Forecast, start: Int) -> Bool {
+  at_top = start + job.climb.minutes
+  forecast.stays_calm(at_top, at_top + job.work.minutes, job.work.wind_limit)
+}
+
+spec fn climb_and_work_fit(job: Job, forecast: Forecast, start: Int) -> Bool {
+  forecast.stays_calm(start, start + job.climb.minutes, job.climb.wind_limit)
+    and work_fits(job, forecast, start)
+}
+
+spec fn is_near_miss(job: Job, forecast: Forecast, miss: NearMiss) -> Bool {
+  finished = miss.start + job.climb.minutes + job.work.minutes
+  climb_and_work_fit(job, forecast, miss.start)
+    and finished <= miss.closes < finished + job.descent.minutes
+    and forecast.stays_calm(finished, miss.closes, job.descent.wind_limit)
+    and not forecast.is_calm(miss.closes, job.descent.wind_limit)
+}
+
+spec fn is_in_the_way(
+  request: Request,
+  bookings: [Booking?],
+  job: Int,
+  opening: Booking,
+  rival: Int,
+) -> Bool {
+  0 <= job < request.jobs.size
+    and 0 <= rival < min(request.jobs.size, bookings.size)
+    and request.jobs[rival].priority <= request.jobs[job].priority
+    and bookings[rival] is some(theirs)
+    and clash(request, job, opening, rival, theirs)
+}
+
+pub fn explain(openings: Openings, bookings: [Booking?], index: Size) -> Reason {
+  proved require is_served_fairly(openings.request, bookings, index) and bookings[index] is none
+  claim is_true(result, openings.request, bookings, index)
+
+  request = openings.request
+  job = request.jobs[index]
+  if not request.crews.any(crew => crew.is_qualified(job)) { return :no_qualified_crew }
+  safe_start =
+    job.safe_starts(request.forecast).first() else return blame_weather(job, request.forecast)
+  opening = first_opening(openings, index) else return :no_crew_on_shift(safe_start)
+  :crowded_out(opening, rivals_for(request, bookings, index, opening))
+}
+
+// Finds the stage that the weather rules out, for a job that has no safe start.
+fn blame_weather(job: Job, forecast: Forecast) -> Reason {
+  proved require every start: Int { not job.is_safe_at(forecast, start) }
+  claim match result {
+    :no_window_for_work => every start: Int { not work_fits(job, forecast, start) }
+    :no_window_for_climb => every start: Int { not climb_and_work_fit(job, forecast, start) }
+    :no_time_to_descend(miss) => is_near_miss(job, forecast, miss)
+    else => false
+  }
+
+  for_work = job.work.calm_starts(forecast, job.climb.minutes)
+  if for_work.first() is none { return :no_window_for_work }
+  start = for_work.intersection(job.climb.calm_starts(forecast, 0)).first()
+    else return :no_window_for_climb
+  closes = forecast.calm_until(start + job.climb.minutes + job.work.minutes, job.descent.wind_limit)
+  hazard = forecast.hazard_at(closes, job.descent.wind_limit)
+    else panic("a window only closes for a hazard")
+  :no_time_to_descend(NearMiss { start, closes, hazard })
+}
+
+fn first_opening(openings: Openings, job: Size) -> Booking? {
+  require job < openings.starts.size
+  claim if result is some(opening) { is_workable(openings.request, job, opening) }
+  claim if result is none {
+    every booking: Booking { not is_workable(openings.request, job, booking) }
+  }
+
+  var first: Booking? = none
+  for crew, open in openings.starts[job] {
+    invariant if first is some(opening) { is_workable(openings.request, job, opening) }
+    invariant if first is none {
+      every earlier in 0..crew { openings.starts[job][earlier].is_empty() }
+    }
+
+    start = open.first() else continue
+    if first is some(held) and held.start <= start { continue }
+    first = Booking { crew, start }
+  }
+
+  first
+}
+
+// Returns the booked jobs that are at least as urgent as this one, and clash with its opening.
+fn rivals_for(request: Request, bookings: [Booking?], job: Size, opening: Booking) -> List<Size> {
+  require job < bookings.size, bookings.size == request.jobs.size
+  claim every rival: Size {
+    result.has(rival) == is_in_the_way(request, bookings, job, opening, rival)
+  }
+
+  var rivals = List<Size>()
+  for rival, booking in bookings {
+    invariant every other: Size {
+      rivals.has(other) == (other < rival and is_in_the_way(request, bookings, job, opening, other))
+    }
+
+    theirs = booking else continue
+    span = clashing_starts(request, job, opening.crew, rival, theirs) else continue
+    is_as_urgent = request.jobs[rival].priority <= request.jobs[job].priority
+    if is_as_urgent and span.start <= opening.start < span.end { rivals.push(rival) }
+  }
+
+  rivals
+}
