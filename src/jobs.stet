@@ -1,5 +1,5 @@
 // A maintenance job, and when the weather allows it.
-import ./forecast { Forecast, Speed, calm_is_harmless }
+import ./forecast { Forecast, Speed }
 import ./timeline { Minutes, Times }
 
 // 1 is the most urgent.
@@ -49,23 +49,4 @@ pub fn Stage.calm_starts(self, forecast: Forecast, delay: Int) -> Times {
   }
 
   forecast.windows(@wind_limit).starts_that_fit(delay, @minutes)
-}
-
-// No stage meets a reading that's missing or too strong, a gap, or either end of the forecast.
-pub spec fn Job.is_harmless_at(self, forecast: Forecast, start: Int) -> Bool {
-  down = start + @minutes()
-  forecast.is_harmless(start, start + @climb.minutes, @climb.wind_limit)
-    and forecast.is_harmless(start + @climb.minutes, down - @descent.minutes, @work.wind_limit)
-    and forecast.is_harmless(down - @descent.minutes, down, @descent.wind_limit)
-}
-
-pub proof fn safe_is_harmless(job: Job, forecast: Forecast, start: Int) {
-  require job.is_safe_at(forecast, start)
-  claim job.is_harmless_at(forecast, start)
-
-  at_top = start + job.climb.minutes
-  finished = at_top + job.work.minutes
-  calm_is_harmless(forecast, start, at_top, job.climb.wind_limit)
-  calm_is_harmless(forecast, at_top, finished, job.work.wind_limit)
-  calm_is_harmless(forecast, finished, finished + job.descent.minutes, job.descent.wind_limit)
 }

@@ -1,0 +1,105 @@
+// The library's entry point: `plan` fits a request's jobs and crews into its weather windows.
+import ./booking { Openings }
+import ./forecast { Forecast, calm_is_harmless }
+import ./jobs { Job }
+import ./reasons { Reason, explain, is_true }
+import ./request { Request }
+import ./rules { Booking, is_served_fairly, is_sound }
+import ./search { best_bookings }
+
+pub type Outcome = booked(Visit) | left_out(Reason)
+
+// One trip up a tower. Its times are minutes, as in the request.
+pub data Visit {
+  crew: Size,  // A position in the request's crews.
+  climb_at: Int,
+  work_at: Int,
+  descend_at: Int,
+  down_at: Int,
+  window_closes: Int,  // The wind stays under the descent's limit until then.
+}
+
+// Returns an outcome for each of the request's jobs, in the same order.
+pub fn plan(request: Request) -> List<Outcome> {
+  claim result.size == request.jobs.size
+  claim is_sound(request, bookings_of(result))
+  claim every job in 0..result.size { is_served_fairly(request, bookings_of(result), job) }
+  claim every job in 0..result.size {
+    if result[job] is :left_out(reason) { is_true(reason, request, bookings_of(result), job) }
+  }
+
+  // The harms that must never happen, in terms of the times that a crew is given.
+  claim every job in 0..result.size {
+    if result[job] is :booked(visit) {
+      gets_down_safely(request.jobs[job], request.forecast, visit)
+    }
+  }
+
+  claim every a in 0..result.size {
+    every b in 0..result.size {
+      if a != b and result[a] is :booked(first) and result[b] is :booked(second) {
+        if first.crew == second.crew and first.climb_at <= second.climb_at {
+          second.climb_at - first.down_at
+            >= request.site.travel(request.jobs[a].turbine, request.jobs[b].turbine)
+        }
+      }
+    }
+  }
+
+  openings = Openings.new(request)
+  bookings = best_bookings(openings)
+  outcomes = List.filled_by(bookings.size, job => outcome_of(openings, bookings, job))
+  prove bookings_of(outcomes) == bookings
+  outcomes
+}
+
+pub spec fn bookings_of(outcomes: [Outcome]) -> [Booking?] { outcomes.map(booking_of) }
+
+spec fn booking_of(outcome: Outcome) -> Booking? {
+  if outcome is :booked(visit) { Booking { crew: visit.crew, start: visit.climb_at } } else { none }
+}
+
+// Each stage has its full time and harmless weather, and the descent ends inside its window.
+pub spec fn gets_down_safely(job: Job, forecast: Forecast, visit: Visit) -> Bool {
+  visit.work_at - visit.climb_at == job.climb.minutes
+    and visit.descend_at - visit.work_at == job.work.minutes
+    and visit.down_at - visit.descend_at == job.descent.minutes
+    and visit.down_at <= visit.window_closes
+    and forecast.is_harmless(visit.climb_at, visit.work_at, job.climb.wind_limit)
+    and forecast.is_harmless(visit.work_at, visit.descend_at, job.work.wind_limit)
+    and forecast.is_harmless(visit.descend_at, visit.window_closes, job.descent.wind_limit)
+}
+
+fn outcome_of(openings: Openings, bookings: [Booking?], job: Size) -> Outcome {
+  proved require is_sound(openings.request, bookings),
+    is_served_fairly(openings.request, bookings, job)
+  claim booking_of(result) == bookings[job]
+  claim match result {
+    :booked(visit) => gets_down_safely(openings.request.jobs[job], openings.request.forecast, visit)
+    :left_out(reason) => is_true(reason, openings.request, bookings, job)
+  }
+
+  booking = bookings[job] else return :left_out(explain(openings, bookings, job))
+  :booked(visit_of(openings.request.jobs[job], openings.request.forecast, booking))
+}
+
+fn visit_of(job: Job, forecast: Forecast, booking: Booking) -> Visit {
+  proved require job.is_safe_at(forecast, booking.start)
+  claim result.crew == booking.crew and result.climb_at == booking.start
+  claim gets_down_safely(job, forecast, result)
+
+  work_at = booking.start + job.climb.minutes
+  descend_at = work_at + job.work.minutes
+  window_closes = forecast.calm_until(descend_at, job.descent.wind_limit)
+  proof calm_is_harmless(forecast, booking.start, work_at, job.climb.wind_limit)
+  proof calm_is_harmless(forecast, work_at, descend_at, job.work.wind_limit)
+  proof calm_is_harmless(forecast, descend_at, window_closes, job.descent.wind_limit)
+  Visit {
+    crew: booking.crew,
+    climb_at: booking.start,
+    work_at,
+    descend_at,
+    down_at: descend_at + job.descent.minutes,
+    window_closes,
+  }
+}
