@@ -1,0 +1,190 @@
+// Checks plans for small random farms against a slow model, which tries every minute. The model is
+// written from the spec and the README, and calls none of the planner's code.
+import random
+import ./crews { Crew, Shift }
+import ./forecast { Forecast, Reading, Speed }
+import ./jobs { Job, Stage }
+import ./planner { Outcome, plan }
+import ./request { Request }
+import ./site { Route, Site }
+
+const horizon = 70
+const max_step = 6
+const usual_travel = 2
+const places: List<Text> = ["quay", "T1", "T2", "T3"]
+
+data Farm { readings: List<Reading>, routes: List<Route>, crews: List<Crew>, jobs: List<Job> }
+
+// Readings are uneven and shuffled, shifts may overlap, and a detour may beat a direct route.
+fn random_farm(seed: u64) -> Farm {
+  var rng = random.new(seed)
+  var farm = Farm { readings: [], routes: [], crews: [], jobs: [] }
+  var at = rng.below(5)
+  while at < horizon {
+    wind: Speed? = if rng.below(15) == 0 { none } else { F64(rng.below(10)) }
+    farm.readings.push(Reading { at, wind })
+    at += 1 + rng.below(max_step + 1)
+  }
+
+  rng.shuffle(edit farm.readings)
+  for to in 1..places.size {
+    for from in 0..to {
+      route = Route { from: places[from], to: places[to], minutes: rng.below(8) }
+      if rng.below(2) == 0 { farm.routes.push(route) }
+    }
+  }
+
+  for i in 0..1 + rng.below(3) { farm.crews.push(random_crew(edit rng, "crew {i}")) }
+  for i in 0..1 + rng.below(8) { farm.jobs.push(random_job(edit rng, "job {i}")) }
+  farm
+}
+
+fn random_crew(edit rng: random.Rng, name: Str) -> Crew {
+  var shifts = List<Shift>()
+  for _ in 0..1 + rng.below(2) {
+    start = rng.below(30)
+    shifts.push(Shift { start, end: start + 1 + rng.below(50) })
+  }
+
+  Crew { name, base: places[rng.below(2)], skills: random_skills(edit rng, 3), shifts }
+}
+
+fn random_job(edit rng: random.Rng, name: Str) -> Job {
+  Job {
+    name,
+    turbine: places[1 + rng.below(3)],
+    priority: 1 + rng.below(3),
+    skills: random_skills(edit rng, 1),
+    climb: random_stage(edit rng, 4),
+    work: random_stage(edit rng, 10),
+    descent: random_stage(edit rng, 4),
+  }
+}
+
+fn random_skills(edit rng: random.Rng, chances_in_four: Int) -> List<Text> {
+  var skills = List<Text>()
+  for skill in ["rope", "wiring"] {
+    if rng.below(4) < chances_in_four { skills.push(skill) }
+  }
+
+  skills
+}
+
+fn random_stage(edit rng: random.Rng, longest: Int) -> Stage {
+  Stage { minutes: 1 + rng.below(longest), wind_limit: F64(5 + rng.below(7)) }
+}
+
+fn Farm.is_calm(self, minute: Int, limit: F64) -> Bool {
+  before = @readings.filter(r => r.at <= minute).max_by(r => r.at) else return false
+  after = @readings.filter(r => r.at > minute).min_by(r => r.at) else return false
+  after.at - before.at <= max_step and max(before.wind else limit, after.wind else limit) < limit
+}
+
+// Returns whether the climb, the work and the descent each have calm weather.
+fn Farm.calm_stages(self, job: Job, start: Int) -> List<Bool> {
+  var minute = start, calm = List<Bool>()
+  for stage in [job.climb, job.work, job.descent] {
+    calm.push(
+      List.filled_by(stage.minutes, i => @is_calm(minute + i, stage.wind_limit)).all(ok => ok)
+    )
+    minute += stage.minutes
+  }
+
+  calm
+}
+
+fn Farm.trip(self, a: Str, b: Str) -> Int {
+  route = @routes.first_where(r => (r.from == a and r.to == b) or (r.from == b and r.to == a))
+  if a == b { 0 } else { route?.minutes else usual_travel }
+}
+
+fn length(job: Job) -> Int {
+  [job.climb, job.work, job.descent].sum(stage => Int(stage.minutes))
+}
+
+fn has_skills(crew: Crew, job: Job) -> Bool { Set.of(crew.skills).has_all(Set.of(job.skills)) }
+
+fn Farm.suits(self, crew: Crew, job: Job, start: Int) -> Bool {
+  trip = @trip(crew.base, job.turbine)
+  has_skills(crew, job)
+    and crew.shifts.any(
+      shift => start - trip >= shift.start and shift.end - trip >= start + length(job)
+    )
+    and @calm_stages(job, start) == [true, true, true]
+}
+
+// Returns the other jobs whose visits leave no room for this one.
+fn Farm.obstacles(self, outcomes: [Outcome], index: Int, crew: Int, start: Int) -> List<Int> {
+  job = @jobs[index]
+  var found = List<Int>()
+  for other, outcome in outcomes {
+    :booked(visit) = outcome else continue
+    turbine = @jobs[other].turbine
+    if other == index or (visit.crew != crew and turbine != job.turbine) { continue }
+    time_between = max(start - visit.down_at, visit.climb_at - start - length(job))
+    if time_between < @trip(turbine, job.turbine) { found.push(other) }
+  }
+
+  found
+}
+
+// Returns the name of the outcome that the job should have, and its start if it should be booked.
+fn Farm.expected(self, outcomes: [Outcome], index: Int) -> (Text, Int?) {
+  job = @jobs[index]
+  var has_opening = false
+  for start in 0..horizon {
+    for position, crew in @crews {
+      if not @suits(crew, job, start) { continue }
+      has_opening = true
+      obstacles = @obstacles(outcomes, index, position, start)
+      if obstacles.all(other => @jobs[other].priority > job.priority) { return ("booked", start) }
+    }
+  }
+
+  weather = List.filled_by(horizon + 5, i => @calm_stages(job, i - 5))
+  if has_opening { return ("crowded out", none) }
+  if not @crews.any(crew => has_skills(crew, job)) { return ("skills", none) }
+  if weather.has([true, true, true]) { return ("shifts", none) }
+  if weather.has([true, true, false]) { return ("descent", none) }
+  if weather.any(calm => calm[1]) { ("climb", none) } else { ("work", none) }
+}
+
+fn summary(outcome: Outcome) -> (Text, Int?) {
+  match outcome {
+    :booked(visit) => ("booked", visit.climb_at)
+    :left_out(:crowded_out(_, _)) => ("crowded out", none)
+    :left_out(:no_qualified_crew) => ("skills", none)
+    :left_out(:no_crew_on_shift(_)) => ("shifts", none)
+    :left_out(:no_time_to_descend(_)) => ("descent", none)
+    :left_out(:no_window_for_climb) => ("climb", none)
+    :left_out(:no_window_for_work) => ("work", none)
+  }
+}
+
+// Returns the names of the plan's outcomes.
+fn check_farm(seed: u64) -> List<Text> {
+  farm = random_farm(seed)
+  forecast = Forecast.new(farm.readings, max_step)
+  site = Site.new(places, usual_travel, farm.routes)
+  outcomes = plan(Request.new(forecast, site, farm.crews, farm.jobs))
+  expect outcomes.size == farm.jobs.size
+  for index, outcome in outcomes {
+    expect summary(outcome) == farm.expected(outcomes, index)
+    :booked(visit) = outcome else continue
+    job = farm.jobs[index]
+    expect visit.down_at == visit.climb_at + length(job)
+    expect farm.suits(farm.crews[visit.crew], job, visit.climb_at)
+    expect farm.obstacles(outcomes, index, visit.crew, visit.climb_at) == []
+    expect not farm.is_calm(visit.window_closes, job.descent.wind_limit)
+  }
+
+  outcomes.map(outcome => summary(outcome).0)
+}
+
+test "a plan agrees with the model" (seed: u64) { _ = check_farm(seed) }
+
+test "the random farms reach every kind of outcome" {
+  var seen = Set<Text>()
+  for seed in 0..200 { seen.extend(check_farm(u64(seed))) }
+  expect seen.size == 7
+}
