@@ -2,7 +2,7 @@
 import ./timeline { Minute, Minutes, Span, Times, covers }
 
 // A wind speed. Any unit will do, as long as the forecast and the limits share it.
-pub type Speed = F64 where 0.0 <= it <= F64.max_value(), "must be 0 or more"
+pub type Speed = F64 where 0.0 <= it <= F64.max_value(), "must be a finite number, 0 or more"
 
 // One point of a forecast. Its wind is none if the forecaster has no value for that time.
 pub data Reading { at: Minute, wind: Speed? }

@@ -40,3 +40,26 @@ pub fn sample_crew(name: Str, skills: [Text] = [], shift_end: Minute = 720) -> C
 pub fn calm_request(hours: Size, crews: [Crew], jobs: [Job]) -> Request {
   Request.new(hourly(List<Speed?>.filled(hours + 1, 5.0)), sample_site(), crews, jobs)
 }
+
+// A request that uses every field. Its times are in the first hours of 1970, to keep minutes small.
+pub const sample_json = """
+  \{
+    "forecast": \{"max_step_minutes": 180, "readings": [
+      \{"at": "1970-01-01T00:00:00Z", "wind": 5.5},
+      \{"at": "1970-01-01T03:00:00Z", "wind": 7},
+      \{"at": "1970-01-01T04:00:00Z", "wind": null}
+    ]},
+    "site": \{"places": ["quay", "T1", "T2"], "travel_minutes": 10, "routes": [
+      \{"from": "quay", "to": "T1", "minutes": 25}
+    ]},
+    "crews": [\{"name": "Ada", "base": "quay", "skills": ["oil"], "shifts": [
+      \{"start": "1970-01-01T01:00:00+01:00", "end": "1970-01-01T09:00:00+01:00"}
+    ]}],
+    "jobs": [\{
+      "name": "gearbox", "turbine": "T1", "priority": 2, "skills": ["oil"],
+      "climb": \{"minutes": 20, "wind_limit": 12},
+      "work": \{"minutes": 60, "wind_limit": 10},
+      "descent": \{"minutes": 15, "wind_limit": 13}
+    }]
+  }
+  """

@@ -1,0 +1,75 @@
+// Reads a request from JSON, in the form that README.md describes.
+import json { Json }
+import ./crews { Crew, Shift }
+import ./forecast { Forecast, Reading, RepeatedReading, Speed }
+import ./jobs { Job }
+import ./request { Request, RequestError }
+import ./site { Route, Site, SiteError }
+import ./stamps { Stamp }
+import ./timeline { Minutes }
+
+data Input is Json {
+  forecast: ForecastInput,
+  site: SiteInput,
+  crews: List<CrewInput>,
+  jobs: List<Job>,
+}
+
+data ForecastInput { max_step_minutes: Minutes, readings: List<ReadingInput> }
+data ReadingInput { at: Stamp, wind: Speed? }
+data SiteInput { places: List<Text>, travel_minutes: Minutes, routes: List<Route> = [] }
+data CrewInput { name: Text, base: Text, skills: List<Text> = [], shifts: List<ShiftInput> }
+
+data ShiftInput { start: Stamp, end: Stamp }
+  where start.minute < end.minute, "must end after it starts"
+
+pub data InvalidRequest { message: Text }
+
+// An unknown field is refused, since a misspelled "skills" would let any crew take the job.
+pub fn read_request(source: [u8]) -> Request fails InvalidRequest {
+  request_of(json.decode_strict<Input>(source)) catch e {
+    fail InvalidRequest {
+      message: match e {
+        json.Error(problem) => "{problem}"
+        RepeatedReading(reading) =>
+          "the forecast has two readings for {Stamp { minute: reading.at }}"
+        SiteError(problem) => describe_site_error(problem)
+        RequestError(problem) => describe_request_error(problem)
+      },
+    }
+  }
+}
+
+fn request_of(input: Input) -> Request {
+  readings = input.forecast.readings.map(each => Reading { at: each.at.minute, wind: each.wind })
+  Request.new(
+    Forecast.new(readings, input.forecast.max_step_minutes),
+    Site.new(input.site.places, input.site.travel_minutes, input.site.routes),
+    input.crews.map(crew_of),
+    input.jobs,
+  )
+}
+
+fn crew_of(input: CrewInput) -> Crew {
+  shifts = input.shifts.map(shift => Shift { start: shift.start.minute, end: shift.end.minute })
+  Crew { name: input.name, base: input.base, skills: input.skills, shifts }
+}
+
+fn describe_site_error(problem: SiteError) -> Text {
+  match problem {
+    :unknown_place(place) => "a route names \"{place}\", which isn't in site.places"
+    :circular_route(place) => "a route leads from \"{place}\" to itself"
+    :conflicting_routes(a, b) => "the routes between \"{a}\" and \"{b}\" have different times"
+  }
+}
+
+fn describe_request_error(problem: RequestError) -> Text {
+  match problem {
+    :repeated_crew(name) => "two crews are named \"{name}\""
+    :repeated_job(name) => "two jobs are named \"{name}\""
+    :unknown_base(crew, base) =>
+      "crew \"{crew}\" is based at \"{base}\", which isn't in site.places"
+    :unknown_turbine(job, turbine) =>
+      "job \"{job}\" is at \"{turbine}\", which isn't in site.places"
+  }
+}

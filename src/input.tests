@@ -1,0 +1,66 @@
+import ./jobs { Stage }
+import ./planner { plan }
+import ./samples { sample_json }
+
+// Returns what's said about the sample request, once a part of it has been replaced.
+fn complaint(part: Str, replacement: Str) -> Text {
+  _ = read_request(sample_json.replace(part, replacement)) catch e { return e.message }
+  "accepted"
+}
+
+test "every field reaches the request" {
+  request = read_request(sample_json)
+  expect request.forecast.max_step == 180
+  expect request.forecast.readings == [
+    Reading { at: 0, wind: 5.5 },
+    Reading { at: 180, wind: 7.0 },
+    Reading { at: 240, wind: none },
+  ]
+  expect request.site.travel("T1", "quay") == 25 and request.site.travel("T1", "T2") == 10
+  expect request.crews
+    == [Crew { name: "Ada", base: "quay", skills: ["oil"], shifts: [Shift { start: 0, end: 480 }] }]
+  expect request.jobs == [
+    Job {
+      name: "gearbox",
+      turbine: "T1",
+      priority: 2,
+      skills: ["oil"],
+      climb: Stage { minutes: 20, wind_limit: 12.0 },
+      work: Stage { minutes: 60, wind_limit: 10.0 },
+      descent: Stage { minutes: 15, wind_limit: 13.0 },
+    },
+  ]
+}
+
+test "a bad value is refused with its path" {
+  expect complaint("5.5", "-999")
+    == `"forecast.readings[0].wind": must be a finite number, 0 or more`
+  expect complaint(`"wind_limit": 10`, `"wind_limit": "Infinity"`)
+    == `"jobs[0].work.wind_limit": must be a finite number, 0 or more`
+  expect complaint(`"minutes": 15`, `"minutes": 0`)
+    == `"jobs[0].descent.minutes": must be at least 1`
+  expect complaint(`"priority": 2`, `"priority": 0`) == `"jobs[0].priority": must be at least 1`
+  expect complaint(`2, "skills"`, `2, "skill"`)
+    == `"jobs[0]": line 14: skill isn't allowed here. Did you mean skills?`
+  expect complaint("T09:00", "T01:00") == `"crews[0].shifts[0]": must end after it starts`
+  expect complaint("T03:00:00Z", "T03:00:00")
+    == `"forecast.readings[1].at": must be a time on a whole minute, such as 2027-03-01T08:00:00Z`
+}
+
+test "parts that disagree are refused by name" {
+  expect complaint("T04:00", "T03:00") == "the forecast has two readings for 1970-01-01T03:00:00Z"
+  expect complaint(`"to": "T1"`, `"to": "T7"`) == `a route names "T7", which isn't in site.places`
+  expect complaint(`"to": "T1"`, `"to": "quay"`) == `a route leads from "quay" to itself`
+  expect complaint(`"base": "quay"`, `"base": "key"`)
+    == `crew "Ada" is based at "key", which isn't in site.places`
+  expect complaint(`"turbine": "T1"`, `"turbine": "t1"`)
+    == `job "gearbox" is at "t1", which isn't in site.places`
+}
+
+test "a damaged request is refused or planned, and never panics" (position: u16, new_byte: u8?) {
+  var source = copy sample_json.bytes
+  at = Int(position) % source.size
+  if new_byte is some(byte) { source[at] = byte } else { source.truncate(at) }
+  request = read_request(source) catch _ { return }
+  expect plan(request).size == request.jobs.size
+}
