@@ -1,0 +1,157 @@
+// Writes a plan for people, or as JSON for programs.
+import json { Json }
+import printf
+import time
+import unicode
+import ./forecast { Hazard }
+import ./jobs { Job }
+import ./planner { Outcome }
+import ./reasons { NearMiss, Reason }
+import ./request { Request }
+import ./rules { Booking }
+import ./stamps { Stamp }
+import ./timeline { Minute }
+
+// Visits are in order of crew and then time, and jobs that were left out in order of priority.
+pub data Report is Json { booked: List<Booked>, left_out: List<LeftOut> }
+
+pub data Booked {
+  crew: Text,
+  job: Text,
+  turbine: Text,
+  climb_at: Stamp,
+  work_at: Stamp,
+  descend_at: Stamp,
+  down_at: Stamp,
+  window_closes: Stamp,
+}
+
+pub data LeftOut { job: Text, priority: Int, reason: Text, explanation: Text }
+
+// `outcomes` has to be the plan for this request.
+pub fn Report.new(request: Request, outcomes: [Outcome]) -> Report {
+  require outcomes.size == request.jobs.size
+
+  var report = Report { booked: [], left_out: [] }
+  for index, job in request.jobs {
+    match outcomes[index] {
+      :booked(visit) => report.booked.push(Booked {
+        crew: request.crews[visit.crew].name,
+        job: job.name,
+        turbine: job.turbine,
+        climb_at: stamp(visit.climb_at),
+        work_at: stamp(visit.work_at),
+        descend_at: stamp(visit.descend_at),
+        down_at: stamp(visit.down_at),
+        window_closes: stamp(visit.window_closes),
+      })
+      :left_out(reason) => report.left_out.push(LeftOut {
+        job: job.name,
+        priority: job.priority,
+        reason: code_of(reason),
+        explanation: explanation(request, job, reason),
+      })
+    }
+  }
+
+  report.booked.sort_by(row => (row.crew[..], row.climb_at.minute))
+  report.left_out.sort_by(row => row.priority)
+  report
+}
+
+fn stamp(minute: Int) -> Stamp {
+  Stamp { minute: Minute.of(minute) else panic("a plan's times are inside its forecast") }
+}
+
+table code_of(reason: Reason) -> Str {
+  :no_qualified_crew     => "no_qualified_crew"
+  :no_window_for_work    => "no_window_for_work"
+  :no_window_for_climb   => "no_window_for_climb"
+  :no_time_to_descend(_) => "no_time_to_descend"
+  :no_crew_on_shift(_)   => "no_crew_on_shift"
+  :crowded_out(_, _)     => "crowded_out"
+}
+
+fn explanation(request: Request, job: Job, reason: Reason) -> Text {
+  match reason {
+    :no_qualified_crew if request.crews.is_empty() => "There are no crews."
+    :no_qualified_crew => "No one crew has every skill that it needs: {job.skills.join(", ")}."
+    :no_window_for_work =>
+      "The work needs {job.work.minutes} min of wind under {job.work.wind_limit}, "
+        + "and the forecast has no window that long."
+    :no_window_for_climb =>
+      "The work would fit, but never right after the {job.climb.minutes} min of wind "
+        + "under {job.climb.wind_limit} that the climb needs."
+    :no_time_to_descend(miss) => describe_near_miss(job, miss)
+    :no_crew_on_shift(start) =>
+      "The weather first allows it at {date_and_time(stamp(start))}, but no qualified crew "
+        + "has a shift that covers a window and the trips out and back."
+    :crowded_out(opening, rivals) => describe_crowding(request, opening, rivals)
+  }
+}
+
+fn describe_near_miss(job: Job, miss: NearMiss) -> Text {
+  start = stamp(miss.start)
+  finished = miss.start + job.climb.minutes + job.work.minutes
+  "A crew that climbed at {date_and_time(start)} would finish at {time_after(start, stamp(finished))}, "
+    + "with {miss.closes - finished} of the {job.descent.minutes} min that it needs to get down, "
+    + "because {describe_hazard(miss.hazard, start)}. No other start is safe either."
+}
+
+fn describe_hazard(hazard: Hazard, start: Stamp) -> Text {
+  match hazard {
+    :wind(speed, at) => "of wind of {speed} at {time_after(start, stamp(at))}"
+    :gap => "of a gap in the forecast"
+    :outside_forecast => "the forecast ends"
+  }
+}
+
+fn describe_crowding(request: Request, opening: Booking, rivals: [Size]) -> Text {
+  names = rivals.map(rival => request.jobs[rival].name).join(", ")
+  "Every opening clashes with work that is at least as urgent. The first, with "
+    + "{request.crews[opening.crew].name} at {date_and_time(stamp(opening.start))}, clashes with: {names}."
+}
+
+pub fn Report.as_json(self) -> Text { json.pretty(json.encode(self)) + "\n" }
+
+pub fn Report.as_text(self) -> Text {
+  total = @booked.size + @left_out.size
+  var text = "Booked {@booked.size} of {total.with_noun("job", "jobs")}. Times are in UTC.\n"
+  if not @booked.is_empty() {
+    header: List<Text> = [
+      "Crew", "Job", "Turbine", "Climb", "Work", "Descend", "Down", "Window closes",
+    ]
+    text.add("\n{unicode.format_table([header] + @booked.map(cells_of), [])}")
+  }
+
+  if not @left_out.is_empty() { text.add("\nLeft out:\n") }
+  for row in @left_out {
+    line = "- {row.job} (priority {row.priority}): {row.explanation}"
+    text.add("{printf.replace_control_chars(line)}\n")
+  }
+
+  text
+}
+
+fn cells_of(row: Booked) -> List<Text> {
+  first: List<Text> = [row.crew, row.job, row.turbine, date_and_time(row.climb_at)]
+  first + [row.work_at, row.descend_at, row.down_at, row.window_closes].map(
+    at => time_after(row.climb_at, at)
+  )
+}
+
+fn date_and_time(at: Stamp) -> Text { "{time.date(at.moment())} {clock_time(at)}" }
+
+// Leaves out the date if it's the same as the start's.
+fn time_after(start: Stamp, at: Stamp) -> Text {
+  if time.date(at.moment()) == time.date(start.moment()) {
+    clock_time(at)
+  } else {
+    date_and_time(at)
+  }
+}
+
+fn clock_time(at: Stamp) -> Text {
+  clock = time.time_of_day(at.moment())
+  "{clock.hour.zero_pad(2)}:{clock.minute.zero_pad(2)}"
+}

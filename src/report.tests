@@ -1,0 +1,64 @@
+import ./crews { Crew }
+import ./forecast { Speed }
+import ./planner { plan }
+import ./samples { calm_request, hourly, sample_crew, sample_job, sample_site }
+
+fn report_of(request: Request) -> Report { Report(request, plan(request)) }
+
+// Returns the code and the explanation for a job that's left out.
+fn refusal(winds: [Speed?], crews: [Crew], job: Job) -> Text {
+  row = report_of(Request.new(hourly(winds), sample_site(), crews, [job])).left_out[0]
+  "{row.reason}: {row.explanation}"
+}
+
+test "visits are listed by crew and time, and show a date only when it changes" {
+  jobs = [sample_job("c", "T3", priority: 3), sample_job("b", "T2", priority: 2), sample_job("a")]
+  expect report_of(calm_request(25, [sample_crew("Bo"), sample_crew("Ada")], jobs)).as_text() == """
+    Booked 3 of 3 jobs. Times are in UTC.
+
+    Crew  Job  Turbine  Climb             Work   Descend  Down   Window closes
+    Ada   b    T2       1970-01-01 00:10  00:40  01:40    02:10  1970-01-02 01:00
+    Bo    a    T1       1970-01-01 00:10  00:40  01:40    02:10  1970-01-02 01:00
+    Bo    c    T3       1970-01-01 02:20  02:50  03:50    04:20  1970-01-02 01:00
+
+    """
+}
+
+test "jobs that were left out are listed by priority, with the jobs in their way" {
+  jobs = [sample_job("c", priority: 3), sample_job("b", priority: 2), sample_job("a")]
+  rows = report_of(calm_request(3, [sample_crew("Ada")], jobs)).left_out
+  expect rows.map(row => (row.job, row.reason)) == [("b", "crowded_out"), ("c", "crowded_out")]
+  expect rows[0].explanation
+    == "Every opening clashes with work that is at least as urgent. "
+      + "The first, with Ada at 1970-01-01 00:10, clashes with: a."
+}
+
+test "a lack of crews, skills or shifts is put in words" {
+  (calm, job) = (List<Speed?>.filled(4, 5.0), sample_job("oil"))
+  expect refusal(calm, [], job) == "no_qualified_crew: There are no crews."
+  expect refusal(calm, [sample_crew("Ada")], Job { ..job, skills: ["rope", "resin"] })
+    == "no_qualified_crew: No one crew has every skill that it needs: rope, resin."
+  expect refusal(calm, [sample_crew("Ada", shift_end: 60)], job)
+    == "no_crew_on_shift: The weather first allows it at 1970-01-01 00:00, "
+      + "but no qualified crew has a shift that covers a window and the trips out and back."
+}
+
+test "a lack of calm weather is put in words" {
+  (crews, job) = ([sample_crew("Ada")], sample_job("oil", work: 70))
+  expect refusal([5.0, 5.0], crews, job)
+    == "no_window_for_work: The work needs 70 min of wind under 10, and the forecast has no window that long."
+  expect refusal([5.0, 5.0], crews, sample_job("oil"))
+    == "no_window_for_climb: The work would fit, "
+      + "but never right after the 30 min of wind under 10 that the climb needs."
+  expect refusal([5.0, 5.0, 5.0, 12.5], crews, job)
+    == "no_time_to_descend: A crew that climbed at 1970-01-01 00:00 would finish at 01:40, "
+      + "with 20 of the 30 min that it needs to get down, because of wind of 12.5 at 03:00. "
+      + "No other start is safe either."
+  expect refusal([5.0, 5.0, 5.0, none], crews, job).contains("because of a gap in the forecast.")
+  expect refusal([5.0, 5.0, 5.0], crews, job).contains("because the forecast ends.")
+}
+
+test "a name can't add a line to the report" {
+  jobs = [sample_job("booked\nname"), sample_job("refused\nname")]
+  expect report_of(calm_request(3, [sample_crew("Ada")], jobs)).as_text().lines().size == 7
+}
