@@ -85,6 +85,7 @@ fn Openings.earliest_booking(self, bookings: [Booking?], job: Size, crew_costs: 
     }
   }
 
+  blocked = blocked_starts(@request, bookings, job)
   var best: Booking? = none
   for crew, open in @starts[job] {
     invariant if best is some(found) {
@@ -98,7 +99,7 @@ fn Openings.earliest_booking(self, bookings: [Booking?], job: Size, crew_costs: 
     }
 
     if open.is_empty() { continue }
-    start = open.first_outside(blocked_starts(@request, bookings, job, crew)) else continue
+    start = open.first_outside(Times.of(blocked[crew])) else continue
     if best is some(held) and (held.start, crew_costs[held.crew]) <= (start, crew_costs[crew]) {
       continue
     }
@@ -115,45 +116,44 @@ spec fn is_blocked(request: Request, bookings: [Booking?], job: Int, booking: Bo
   }
 }
 
-// Returns the starts at which this crew can't do the job, because of the bookings already made.
-fn blocked_starts(request: Request, bookings: [Booking?], job: Size, crew: Size) -> Times {
+// Returns, for each crew, the starts at which it can't do the job because of the bookings so far.
+fn blocked_starts(request: Request, bookings: [Booking?], job: Size) -> List<List<Span>> {
   require job < bookings.size, bookings.size == request.jobs.size
-  claim every start: Int {
-    result.has(start) == is_blocked(request, bookings, job, Booking { crew, start })
+  claim result.size == request.crews.size
+  claim every crew in 0..result.size {
+    every start: Int {
+      covers(result[crew], start) == is_blocked(request, bookings, job, Booking { crew, start })
+    }
   }
 
-  var blocked = List<Span>()
+  var blocked = List.filled(request.crews.size, List<Span>())
   for rival, booking in bookings {
-    invariant every start: Int {
-      covers(blocked, start) == is_blocked(request, bookings[..rival], job, Booking { crew, start })
+    invariant blocked.size == request.crews.size
+    invariant every crew in 0..blocked.size {
+      every start: Int {
+        covers(blocked[crew], start)
+          == is_blocked(request, bookings[..rival], job, Booking { crew, start })
+      }
     }
 
     theirs = booking else continue
-    if clashing_starts(request, job, crew, rival, theirs) is some(span) { blocked.push(span) }
+    span = clashing_starts(request, job, rival, theirs.start)
+    if request.jobs[rival].turbine == request.jobs[job].turbine {
+      for edit spans in blocked { spans.push(span) }
+    } else {
+      blocked[theirs.crew].push(span)
+    }
   }
 
-  Times.of(blocked)
+  blocked
 }
 
-// Returns the starts that one booking rules out, or none if it has another crew and another tower.
-pub fn clashing_starts(
-  request: Request,
-  job: Size,
-  crew: Size,
-  rival: Size,
-  theirs: Booking,
-) -> Span? {
-  require job < request.jobs.size, rival < request.jobs.size
-  claim every start: Int {
-    clash(request, job, Booking { crew, start }, rival, theirs)
-      == (result is some(span) and span.start <= start < span.end)
-  }
-
+// Returns the starts of a job that a rival's visit rules out, if the two share a crew or a tower.
+pub fn clashing_starts(request: Request, job: Size, rival: Size, rival_start: Int) -> Span {
   a = request.jobs[job]
   b = request.jobs[rival]
-  if crew != theirs.crew and a.turbine != b.turbine { return none }
   Span {
-    start: theirs.start - request.site.travel(a.turbine, b.turbine) - a.minutes() + 1,
-    end: theirs.start + b.minutes() + request.site.travel(b.turbine, a.turbine),
+    start: rival_start - request.site.travel(a.turbine, b.turbine) - a.minutes() + 1,
+    end: rival_start + b.minutes() + request.site.travel(b.turbine, a.turbine),
   }
 }

@@ -136,7 +136,11 @@ fn rivals_for(request: Request, bookings: [Booking?], job: Size, opening: Bookin
     }
 
     theirs = booking else continue
-    span = clashing_starts(request, job, opening.crew, rival, theirs) else continue
+    if theirs.crew != opening.crew and request.jobs[rival].turbine != request.jobs[job].turbine {
+      continue
+    }
+
+    span = clashing_starts(request, job, rival, theirs.start)
     is_as_urgent = request.jobs[rival].priority <= request.jobs[job].priority
     if is_as_urgent and span.start <= opening.start < span.end { rivals.push(rival) }
   }
