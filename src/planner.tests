@@ -1,4 +1,8 @@
+import ./crews { Crew, Shift }
+import ./forecast { Reading }
+import ./jobs { Stage }
 import ./samples { calm_request, sample_crew, sample_job }
+import ./site { Site }
 
 test "a plan gives each job its times or its reason" {
   jobs = [sample_job("gearbox", work: 600), sample_job("oil")]
@@ -20,4 +24,22 @@ test "a request may have no jobs, crews or weather" {
   expect plan(calm_request(4, [], [sample_job("oil")])) == [:left_out(:no_qualified_crew)]
   expect plan(calm_request(0, [sample_crew("Ada")], [sample_job("oil")]))
     == [:left_out(:no_window_for_work)]
+}
+
+test "the largest times, lengths and priorities don't overflow" {
+  (first, last) = (-1_036_120_320, 4_223_371_679)  // The ends of the calendar.
+  forecast = Forecast.new([first, last].map(at => Reading { at, wind: 0.0 }), last - first)
+  site = Site.new(["T1", "T2"], last - first)
+  crew = Crew { name: "Ada", base: "T1", shifts: [Shift { start: first, end: last }] }
+  whole = sample_job("whole", priority: Int.max_value(), work: last - first - 60)
+  longest = Stage { minutes: last - first, wind_limit: F64.max_value() }
+  jobs = [
+    whole,
+    Job { ..whole, name: "endless", climb: longest, work: longest, descent: longest },
+    sample_job("far", "T2"),
+  ]
+  outcomes = plan(Request.new(forecast, site, [crew], jobs))
+  expect outcomes[0] is :booked(visit) and visit.climb_at == first and visit.down_at == last
+  expect outcomes[1] == :left_out(:no_window_for_climb)
+  expect outcomes[2] == :left_out(:no_crew_on_shift(first))
 }

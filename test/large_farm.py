@@ -1,0 +1,100 @@
+#!/usr/bin/env python3
+"""Runs the built program on a large random farm, and checks what it prints against the request."""
+import datetime
+import itertools
+import json
+import os
+import random
+import subprocess
+
+JOBS, CREWS, TURBINES, DAYS, STEP, USUAL_TRAVEL = 2000, 50, 200, 14, 10, 20
+START = datetime.datetime.fromisoformat("2027-03-01T00:00:00+01:00")
+rng = random.Random(1)
+
+
+def stamp(minute):
+    return (START + datetime.timedelta(minutes=minute)).isoformat()
+
+
+def minute_of(text):
+    moment = datetime.datetime.fromisoformat(text.replace("Z", "+00:00"))
+    return (moment - START) // datetime.timedelta(minutes=1)
+
+
+def stage(shortest, longest):
+    return {"minutes": rng.randint(shortest, longest), "wind_limit": rng.randint(9, 14)}
+
+
+winds, wind = {}, 8
+for minute in range(0, DAYS * 1440, STEP):
+    wind = max(0, wind + rng.gauss(0, 0.5) + (8 - wind) * 0.02)
+    if rng.random() > 0.005:
+        winds[minute] = round(wind, 1)
+
+places = [f"T{i}" for i in range(TURBINES)]
+routes = {pair: rng.randint(5, 60) for pair in itertools.combinations(places[:100], 2)}
+shifts = [(day * 1440 + 420, day * 1440 + 1140) for day in range(DAYS)]
+skills = {f"crew {i}": rng.sample("abcde", 3) for i in range(CREWS)}
+jobs = {
+    f"job {i}": {
+        "turbine": rng.choice(places),
+        "priority": rng.randint(1, 4),
+        "skills": rng.sample("abcde", 1),
+        "climb": stage(15, 40),
+        "work": stage(30, 400),
+        "descent": stage(15, 40),
+    }
+    for i in range(JOBS)
+}
+request = {
+    "forecast": {
+        "max_step_minutes": STEP,
+        "readings": [{"at": stamp(at), "wind": wind} for at, wind in winds.items()],
+    },
+    "site": {
+        "places": places,
+        "travel_minutes": USUAL_TRAVEL,
+        "routes": [{"from": a, "to": b, "minutes": n} for (a, b), n in routes.items()],
+    },
+    "crews": [
+        {
+            "name": name,
+            "base": "T0",
+            "skills": skills[name],
+            "shifts": [{"start": stamp(start), "end": stamp(end)} for start, end in shifts],
+        }
+        for name in skills
+    ],
+    "jobs": [{"name": name, **job} for name, job in jobs.items()],
+}
+
+command = [os.environ["PROGRAM"], "--json"]
+printed = subprocess.check_output(command, input=json.dumps(request).encode(), timeout=120)
+plan = json.loads(printed)
+
+
+def travel(a, b):
+    return 0 if a == b else routes.get((a, b), routes.get((b, a), USUAL_TRAVEL))
+
+
+assert sorted(row["job"] for row in plan["booked"] + plan["left_out"]) == sorted(jobs)
+assert len(plan["booked"]) > JOBS / 2 and plan["left_out"]
+
+visits = []
+for row in plan["booked"]:
+    job = jobs[row["job"]]
+    times = [minute_of(row[key]) for key in ("climb_at", "work_at", "descend_at", "down_at")]
+    for name, start, end in zip(("climb", "work", "descent"), times, times[1:]):
+        assert end - start == job[name]["minutes"], row
+        for at in range(start - start % STEP, end + STEP, STEP):
+            assert at in winds and winds[at] < job[name]["wind_limit"], row
+
+    trip = travel("T0", job["turbine"])
+    assert any(start + trip <= times[0] and times[3] + trip <= end for start, end in shifts), row
+    assert set(job["skills"]) <= set(skills[row["crew"]]), row
+    visits.append((times[0], times[3], row["crew"], job["turbine"]))
+
+for first, second in itertools.combinations(sorted(visits), 2):
+    (_, down, crew, turbine), (up, _, next_crew, next_turbine) = first, second
+    if crew == next_crew or turbine == next_turbine:
+        assert up - down >= travel(turbine, next_turbine), (first, second)
