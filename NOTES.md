@@ -20,3 +20,16 @@
 5. No job is left out or made to wait, unless the weather, the crews or a job that is at least as
    urgent stands in its way.
 6. Every job is either booked once, or left out with a reason that is true.
+
+## Other rules
+- Planning starts at the forecast's first reading, and not at the present, so leave past readings out.
+- Readings and shifts may come in any order. Two readings for one time are refused.
+- Shifts that touch or overlap aren't joined, so a job has to fit in one of them.
+- The three stages follow each other with no pause, and each takes at least a minute. A job is never
+  split, and a crew comes down between two jobs on one turbine.
+- Travel is by the direct route, even if a detour is quicker, and the wind doesn't limit it.
+- Names of places and skills have to match exactly, including case.
+- A request is refused if it has an unknown field, a place that isn't in `site.places`, two crews or
+  two jobs with one name, two different times for a route, or a negative wind.
+- Unless another choice fits more, equal jobs go in the order listed, and of the crews that could
+  start equally soon, the one with the fewest skills gets the job.
