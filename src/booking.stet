@@ -46,6 +46,7 @@ pub fn Openings.book_all(self, preferences: Preferences) -> List<Booking?> {
   order = turn_order(@request, preferences.job_boosts)
   var bookings = List<Booking?>.filled(order.size, none)
   for turn, job in order {
+    // A booking is never moved, so what holds for a job after its turn holds to the end.
     invariant is_sound(@request, bookings)
     invariant every later in turn..order.size { bookings[order[later]] is none }
     invariant every done in 0..turn { is_served_fairly(@request, bookings, order[done]) }
@@ -88,10 +89,6 @@ fn Openings.earliest_booking(self, bookings: [Booking?], job: Size, crew_costs: 
   blocked = blocked_starts(@request, bookings, job)
   var best: Booking? = none
   for crew, open in @starts[job] {
-    invariant if best is some(found) {
-      is_workable(@request, job, found) and not is_blocked(@request, bookings, job, found)
-    }
-
     invariant every other: Booking {
       if other.crew < crew and is_workable(@request, job, other) and is_improved_by(best, other) {
         is_blocked(@request, bookings, job, other)
@@ -128,14 +125,6 @@ fn blocked_starts(request: Request, bookings: [Booking?], job: Size) -> List<Lis
 
   var blocked = List.filled(request.crews.size, List<Span>())
   for rival, booking in bookings {
-    invariant blocked.size == request.crews.size
-    invariant every crew in 0..blocked.size {
-      every start: Int {
-        covers(blocked[crew], start)
-          == is_blocked(request, bookings[..rival], job, Booking { crew, start })
-      }
-    }
-
     theirs = booking else continue
     span = clashing_starts(request, job, rival, theirs.start)
     if request.jobs[rival].turbine == request.jobs[job].turbine {

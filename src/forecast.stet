@@ -103,7 +103,6 @@ pub proof fn calm_is_harmless(forecast: Forecast, start: Int, end: Int, limit: S
   require start < end, forecast.stays_calm(start, end, limit)
   claim forecast.is_harmless(start, end, limit)
 
-  prove forecast.is_calm(start, limit) and forecast.is_calm(end - 1, limit)
   prove every reading in forecast.readings {
     if start <= reading.at < end { forecast.is_calm(reading.at, limit) }
   }

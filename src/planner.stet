@@ -91,9 +91,14 @@ fn visit_of(job: Job, forecast: Forecast, booking: Booking) -> Visit {
   work_at = booking.start + job.climb.minutes
   descend_at = work_at + job.work.minutes
   window_closes = forecast.calm_until(descend_at, job.descent.wind_limit)
-  proof calm_is_harmless(forecast, booking.start, work_at, job.climb.wind_limit)
-  proof calm_is_harmless(forecast, work_at, descend_at, job.work.wind_limit)
-  proof calm_is_harmless(forecast, descend_at, window_closes, job.descent.wind_limit)
+
+  // Each stage is calm throughout, and so meets no harmful weather.
+  proof {
+    calm_is_harmless(forecast, booking.start, work_at, job.climb.wind_limit)
+    calm_is_harmless(forecast, work_at, descend_at, job.work.wind_limit)
+    calm_is_harmless(forecast, descend_at, window_closes, job.descent.wind_limit)
+  }
+
   Visit {
     crew: booking.crew,
     climb_at: booking.start,

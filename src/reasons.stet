@@ -109,7 +109,6 @@ fn first_opening(openings: Openings, job: Size) -> Booking? {
 
   var first: Booking? = none
   for crew, open in openings.starts[job] {
-    invariant if first is some(opening) { is_workable(openings.request, job, opening) }
     invariant if first is none {
       every earlier in 0..crew { openings.starts[job][earlier].is_empty() }
     }
@@ -131,10 +130,6 @@ fn rivals_for(request: Request, bookings: [Booking?], job: Size, opening: Bookin
 
   var rivals = List<Size>()
   for rival, booking in bookings {
-    invariant every other: Size {
-      rivals.has(other) == (other < rival and is_in_the_way(request, bookings, job, opening, other))
-    }
-
     theirs = booking else continue
     if theirs.crew != opening.crew and request.jobs[rival].turbine != request.jobs[job].turbine {
       continue

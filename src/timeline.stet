@@ -36,7 +36,6 @@ pub fn Times.of(spans: [Span]) -> Times {
   sorted = spans.sorted_by(span => span.start)
   var merged = List<Span>()
   for done, span in sorted {
-    invariant are_apart(merged)
     invariant every kept in merged {
       every later in done..sorted.size { kept.start <= sorted[later].start }
     }
@@ -71,7 +70,6 @@ pub fn Times.intersection(self, other: Times) -> Times {
 
   var common = List<Span>(), mine = 0, theirs = 0
   while mine < @spans.size and theirs < other.spans.size {
-    invariant are_apart(common)
     invariant every span in common {
       (every i in mine..@spans.size { span.end < @spans[i].start })
         or every i in theirs..other.spans.size { span.end < other.spans[i].start }
@@ -144,5 +142,4 @@ proof fn in_one_span(times: Times, start: Int, end: Int) {
     == any span in times.spans { span.start <= start and end <= span.end }
 
   prove every span in times.spans { not times.has(span.end) }
-  prove if times.has_all(start, end) { times.has(start) }
 }
