@@ -27,7 +27,8 @@
 - Shifts that touch or overlap aren't joined, so a job has to fit in one of them.
 - The three stages follow each other with no pause, and each takes at least a minute. A job is never
   split, and a crew comes down between two jobs on one turbine.
-- Travel is by the direct route, even if a detour is quicker, and the wind doesn't limit it.
+- Any two of a crew's visits have the direct route's time between them, even if going by way of
+  another place is quicker. The wind doesn't limit travel.
 - Names of places and skills have to match exactly, including case.
 - A request is refused if it has an unknown field, a place that isn't in `site.places`, two crews or
   two jobs with one name, two different times for a route, or a negative wind.

@@ -84,7 +84,7 @@ These are proved of every plan that `plan` returns:
   that would serve it better clashes with a job that's at least as urgent.
 - Each job has exactly one outcome, and the reason for leaving one out is true of it.
 
-These are only tested: looking up a travel time, refusing repeated names and unknown places, which
+These are only tested: looking up a travel time, building a request and refusing a bad one, which
 reason is given if several are true, which hazard is named for a closed window, how well ties are
 settled, reading JSON, and writing the report. Plans for small random farms are compared with a model
 that tries every minute, and a script checks the built command's plan for 2,000 jobs. Overflow and

@@ -64,6 +64,7 @@ pub spec fn gets_down_safely(job: Job, forecast: Forecast, visit: Visit) -> Bool
   visit.work_at - visit.climb_at == job.climb.minutes
     and visit.descend_at - visit.work_at == job.work.minutes
     and visit.down_at - visit.descend_at == job.descent.minutes
+    and visit.down_at - visit.climb_at == job.minutes()
     and visit.down_at <= visit.window_closes
     and forecast.is_harmless(visit.climb_at, visit.work_at, job.climb.wind_limit)
     and forecast.is_harmless(visit.work_at, visit.descend_at, job.work.wind_limit)
