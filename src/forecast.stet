@@ -17,6 +17,7 @@ pub data RepeatedReading { at: Minute }
 
 // The readings may come in any order, but two for the same time could disagree, and are refused.
 pub fn Forecast.new(readings: [Reading], max_step: Minutes) -> Forecast {
+  claim succeeds == readings.all_distinct(reading => reading.at)
   claim if succeeds {
     is_permutation(result.readings, readings) and result.max_step == max_step
   }
