@@ -16,7 +16,7 @@ pub data Visit {
   work_at: Int,
   descend_at: Int,
   down_at: Int,
-  window_closes: Int,  // The wind stays under the descent's limit until then.
+  window_closes: Int,  // The wind is known to stay under the descent's limit until just then.
 }
 
 // Returns an outcome for each of the request's jobs, in the same order.
@@ -26,6 +26,10 @@ pub fn plan(request: Request) -> List<Outcome> {
   claim every job in 0..result.size { is_served_fairly(request, bookings_of(result), job) }
   claim every job in 0..result.size {
     if result[job] is :left_out(reason) { is_true(reason, request, bookings_of(result), job) }
+  }
+
+  claim every job in 0..result.size {
+    if result[job] is :booked(visit) { has_true_close(request.jobs[job], request.forecast, visit) }
   }
 
   // The harms that must never happen, in terms of the times that a crew is given.
@@ -59,6 +63,12 @@ spec fn booking_of(outcome: Outcome) -> Booking? {
   if outcome is :booked(visit) { Booking { crew: visit.crew, start: visit.climb_at } } else { none }
 }
 
+// The window closes at the first minute of the descent, or after it, that isn't calm.
+pub spec fn has_true_close(job: Job, forecast: Forecast, visit: Visit) -> Bool {
+  forecast.stays_calm(visit.descend_at, visit.window_closes, job.descent.wind_limit)
+    and not forecast.is_calm(visit.window_closes, job.descent.wind_limit)
+}
+
 // Each stage has its full time and harmless weather, and the descent ends inside its window.
 pub spec fn gets_down_safely(job: Job, forecast: Forecast, visit: Visit) -> Bool {
   visit.work_at - visit.climb_at == job.climb.minutes
@@ -77,6 +87,7 @@ fn outcome_of(openings: Openings, bookings: [Booking?], job: Size) -> Outcome {
   claim booking_of(result) == bookings[job]
   claim match result {
     :booked(visit) => gets_down_safely(openings.request.jobs[job], openings.request.forecast, visit)
+      and has_true_close(openings.request.jobs[job], openings.request.forecast, visit)
     :left_out(reason) => is_true(reason, openings.request, bookings, job)
   }
 
@@ -87,7 +98,7 @@ fn outcome_of(openings: Openings, bookings: [Booking?], job: Size) -> Outcome {
 fn visit_of(job: Job, forecast: Forecast, booking: Booking) -> Visit {
   proved require job.is_safe_at(forecast, booking.start)
   claim result.crew == booking.crew and result.climb_at == booking.start
-  claim gets_down_safely(job, forecast, result)
+  claim gets_down_safely(job, forecast, result) and has_true_close(job, forecast, result)
 
   work_at = booking.start + job.climb.minutes
   descend_at = work_at + job.work.minutes
