@@ -94,10 +94,20 @@ pub spec fn Forecast.is_harmless(self, start: Int, end: Int, limit: Speed) -> Bo
       if start <= reading.at <= end { reading.wind is some(wind) and wind < limit }
     })
     and every i in 1..@readings.size {
-      if @readings[i].at - @readings[i - 1].at > @max_step {
-        end <= @readings[i - 1].at or @readings[i].at <= start
+      (before, after) = (@readings[i - 1], @readings[i])
+      if after.at - before.at > @max_step or is_ruled_out(before, after, limit) {
+        end <= before.at or after.at <= start
       }
     }
+}
+
+// No way to read the wind makes it safe next to a missing reading, or between two strong ones.
+spec fn is_ruled_out(before: Reading, after: Reading, limit: Speed) -> Bool {
+  if before.wind is some(first) and after.wind is some(second) {
+    first >= limit and second >= limit
+  } else {
+    true
+  }
 }
 
 pub proof fn calm_is_harmless(forecast: Forecast, start: Int, end: Int, limit: Speed) {

@@ -50,6 +50,20 @@ pub fn plan(request: Request) -> List<Outcome> {
     }
   }
 
+  claim every a in 0..result.size {
+    every b in 0..result.size {
+      if a != b and result[a] is :booked(first) and result[b] is :booked(second) {
+        if request.jobs[a].turbine == request.jobs[b].turbine {
+          first.down_at <= second.climb_at or second.down_at <= first.climb_at
+        }
+      }
+    }
+  }
+
+  claim every job in 0..result.size {
+    if result[job] is :booked(visit) { suits_its_crew(request, request.jobs[job], visit) }
+  }
+
   openings = Openings.new(request)
   bookings = best_bookings(openings)
   outcomes = List.filled_by(bookings.size, job => outcome_of(openings, bookings, job))
@@ -79,6 +93,15 @@ pub spec fn gets_down_safely(job: Job, forecast: Forecast, visit: Visit) -> Bool
     and forecast.is_harmless(visit.climb_at, visit.work_at, job.climb.wind_limit)
     and forecast.is_harmless(visit.work_at, visit.descend_at, job.work.wind_limit)
     and forecast.is_harmless(visit.descend_at, visit.window_closes, job.descent.wind_limit)
+}
+
+// The crew lacks no skill, and can leave its base and be back there within one shift.
+pub spec fn suits_its_crew(request: Request, job: Job, visit: Visit) -> Bool {
+  crew = request.crews.get(visit.crew) else return false
+  leaves_at = visit.climb_at - request.site.travel(crew.base, job.turbine)
+  back_at = visit.down_at + request.site.travel(job.turbine, crew.base)
+  (every skill in job.skills { crew.skills.has(skill) })
+    and any shift in crew.shifts { shift.start <= leaves_at and back_at <= shift.end }
 }
 
 fn outcome_of(openings: Openings, bookings: [Booking?], job: Size) -> Outcome {
