@@ -17,21 +17,43 @@ pub type Reason =
 // The first start at which the climb and the work would fit. From `closes`, the descent wouldn't.
 pub data NearMiss { start: Int, closes: Int, hazard: Hazard }
 
-// What each reason says about a job.
+// What each reason says about a job. That includes that no reason above it applies.
 pub spec fn is_true(reason: Reason, request: Request, bookings: [Booking?], index: Int) -> Bool {
   if not (0 <= index < request.jobs.size and bookings.size == request.jobs.size) { return false }
   (job, forecast) = (request.jobs[index], request.forecast)
+  if not (any crew in request.crews { crew.is_qualified(job) }) {
+    return reason is :no_qualified_crew
+  }
+
   match reason {
-    :no_qualified_crew => every crew in request.crews { not crew.is_qualified(job) }
+    :no_crew_on_shift(start) => job.is_safe_at(forecast, start)
+      and (every other: Int {
+        if job.is_safe_at(forecast, other) { start <= other }
+      })
+      and every booking: Booking { not is_workable(request, index, booking) }
+    :crowded_out(opening, rivals) => is_first_opening(request, index, opening)
+      and rivals.size > 0
+      and every rival: Size {
+        rivals.has(rival) == is_in_the_way(request, bookings, index, opening, rival)
+      }
+    else => is_true_of_weather(reason, job, forecast)
+  }
+}
+
+spec fn is_true_of_weather(reason: Reason, job: Job, forecast: Forecast) -> Bool {
+  match reason {
     :no_window_for_work => every start: Int { not work_fits(job, forecast, start) }
-    :no_window_for_climb => every start: Int { not climb_and_work_fit(job, forecast, start) }
+    :no_window_for_climb => (any start: Int { work_fits(job, forecast, start) })
+      and every start: Int { not climb_and_work_fit(job, forecast, start) }
     :no_time_to_descend(miss) => is_near_miss(job, forecast, miss)
       and every start: Int { not job.is_safe_at(forecast, start) }
-    :no_crew_on_shift(start) => job.is_safe_at(forecast, start)
-      and every booking: Booking { not is_workable(request, index, booking) }
-    :crowded_out(opening, rivals) => is_workable(request, index, opening)
-      and rivals.size > 0
-      and every rival in rivals { is_in_the_way(request, bookings, index, opening, rival) }
+    else => false
+  }
+}
+
+spec fn is_first_opening(request: Request, job: Int, opening: Booking) -> Bool {
+  is_workable(request, job, opening) and every other: Booking {
+    if is_workable(request, job, other) { opening.start <= other.start }
   }
 }
 
@@ -48,6 +70,9 @@ spec fn climb_and_work_fit(job: Job, forecast: Forecast, start: Int) -> Bool {
 spec fn is_near_miss(job: Job, forecast: Forecast, miss: NearMiss) -> Bool {
   finished = miss.start + job.climb.minutes + job.work.minutes
   climb_and_work_fit(job, forecast, miss.start)
+    and (every start: Int {
+      if climb_and_work_fit(job, forecast, start) { miss.start <= start }
+    })
     and finished <= miss.closes < finished + job.descent.minutes
     and forecast.stays_calm(finished, miss.closes, job.descent.wind_limit)
     and not forecast.is_calm(miss.closes, job.descent.wind_limit)
@@ -83,12 +108,7 @@ pub fn explain(openings: Openings, bookings: [Booking?], index: Size) -> Reason 
 // Finds the stage that the weather rules out, for a job that has no safe start.
 fn blame_weather(job: Job, forecast: Forecast) -> Reason {
   proved require every start: Int { not job.is_safe_at(forecast, start) }
-  claim match result {
-    :no_window_for_work => every start: Int { not work_fits(job, forecast, start) }
-    :no_window_for_climb => every start: Int { not climb_and_work_fit(job, forecast, start) }
-    :no_time_to_descend(miss) => is_near_miss(job, forecast, miss)
-    else => false
-  }
+  claim is_true_of_weather(result, job, forecast)
 
   for_work = job.work.calm_starts(forecast, job.climb.minutes)
   if for_work.first() is none { return :no_window_for_work }
@@ -102,15 +122,17 @@ fn blame_weather(job: Job, forecast: Forecast) -> Reason {
 
 fn first_opening(openings: Openings, job: Size) -> Booking? {
   require job < openings.starts.size
-  claim if result is some(opening) { is_workable(openings.request, job, opening) }
+  claim if result is some(opening) { is_first_opening(openings.request, job, opening) }
   claim if result is none {
     every booking: Booking { not is_workable(openings.request, job, booking) }
   }
 
   var first: Booking? = none
   for crew, open in openings.starts[job] {
-    invariant if first is none {
-      every earlier in 0..crew { openings.starts[job][earlier].is_empty() }
+    invariant every other: Booking {
+      if other.crew < crew and is_workable(openings.request, job, other) {
+        first is some(held) and held.start <= other.start
+      }
     }
 
     start = open.first() else continue

@@ -1,4 +1,4 @@
-import ./crews { Crew }
+import ./crews { Crew, Shift }
 import ./forecast { Speed }
 import ./jobs { Stage }
 import ./samples { hourly, sample_crew, sample_job, sample_site }
@@ -56,4 +56,14 @@ test "a job that's crowded out is told which jobs hold its crew and its tower" {
   ]
   expect reason_for([5.0, 5.0, 5.0, 5.0], crews, jobs)
     == :crowded_out(Booking { crew: 0, start: 10 }, [0, 2])
+}
+
+test "a job that's crowded out is told of its first opening, whichever crew has it" {
+  early = sample_crew("Ada")
+  late = Crew { ..sample_crew("Bo"), shifts: [Shift { start: 30, end: 720 }] }
+  jobs = [sample_job("brake"), sample_job("paint", priority: 2)]
+  for (crews, crew) in [([early, late], 0), ([late, early], 1)] {
+    expect reason_for([5.0, 5.0, 5.0, 5.0], crews, jobs)
+      == :crowded_out(Booking { crew, start: 10 }, [0])
+  }
 }
