@@ -122,8 +122,31 @@ pub proof fn calm_is_harmless(forecast: Forecast, start: Int, end: Int, limit: S
 // What keeps a minute from being calm. `wind` holds a reading on one side of it.
 pub type Hazard = wind(speed: Speed, at: Minute) | gap | outside_forecast
 
+// What each hazard says about the readings on either side of a minute.
+pub spec fn Forecast.has_hazard(self, hazard: Hazard, minute: Int, limit: Speed) -> Bool {
+  if hazard is :outside_forecast {
+    return (every reading in @readings { minute < reading.at })
+      or every reading in @readings { reading.at <= minute }
+  }
+
+  any i in 1..@readings.size {
+    (before, after) = (@readings[i - 1], @readings[i])
+    before.at <= minute < after.at
+      and if hazard is :wind(speed, at) {
+        speed >= limit
+          and ((before.at == at and before.wind == speed)
+            or (after.at == at and after.wind == speed))
+      } else {
+        after.at - before.at > @max_step or before.wind is none or after.wind is none
+      }
+  }
+}
+
 // Returns none if the minute is calm.
 pub fn Forecast.hazard_at(self, minute: Int, limit: Speed) -> Hazard? {
+  claim (result is none) == @is_calm(minute, limit)
+  claim if result is some(hazard) { @has_hazard(hazard, minute, limit) }
+
   next = @readings.partition_point(reading => reading.at <= minute)
   if next == 0 or next == @readings.size { return :outside_forecast }
   if @readings[next].at - @readings[next - 1].at > @max_step { return :gap }

@@ -76,6 +76,7 @@ spec fn is_near_miss(job: Job, forecast: Forecast, miss: NearMiss) -> Bool {
     and finished <= miss.closes < finished + job.descent.minutes
     and forecast.stays_calm(finished, miss.closes, job.descent.wind_limit)
     and not forecast.is_calm(miss.closes, job.descent.wind_limit)
+    and forecast.has_hazard(miss.hazard, miss.closes, job.descent.wind_limit)
 }
 
 spec fn is_in_the_way(
