@@ -1,6 +1,6 @@
 // Books jobs one at a time, the most urgent first, each as early as it can go.
 import ./request { Request }
-import ./rules { Booking, clash, is_improved_by, is_served_fairly, is_sound, is_workable }
+import ./rules { Booking, clash, is_served_fairly, is_sound, is_workable }
 import ./timeline { Span, Times, covers }
 
 // When each crew could start each job, if there were no other jobs.
@@ -38,10 +38,43 @@ pub data Preferences {
   crew_costs: List<Int>,  // Among crews that could start a job equally soon, the cheapest gets it.
 }
 
+// Any booking that's sooner, or as soon with a cheaper crew, clashes with a job whose turn was
+// earlier.
+pub spec fn Preferences.are_followed(
+  self,
+  request: Request,
+  bookings: [Booking?],
+  job: Int,
+) -> Bool {
+  0 <= job < bookings.size and every better: Booking {
+    if is_workable(request, job, better) and is_preferred(@crew_costs, better, bookings[job]) {
+      any rival in 0..bookings.size {
+        goes_before(request, @job_boosts, rival, job)
+          and bookings[rival] is some(theirs)
+          and clash(request, job, better, rival, theirs)
+      }
+    }
+  }
+}
+
+spec fn goes_before(request: Request, boosts: [Int], a: Int, b: Int) -> Bool {
+  0 <= min(a, b)
+    and max(a, b) < min(request.jobs.size, boosts.size)
+    and (request.jobs[a].priority, -boosts[a], a) < (request.jobs[b].priority, -boosts[b], b)
+}
+
+spec fn is_preferred(costs: [Int], other: Booking, current: Booking?) -> Bool {
+  held = current else return true
+  (other.start, costs.get(other.crew) else 0, other.crew)
+    < (held.start, costs.get(held.crew) else 0, held.crew)
+}
+
 // Returns a booking for each job, or none where it doesn't fit.
 pub fn Openings.book_all(self, preferences: Preferences) -> List<Booking?> {
+  require preferences.job_boosts.size >= @request.jobs.size
   claim is_sound(@request, result)
   claim every job in 0..result.size { is_served_fairly(@request, result, job) }
+  claim every job in 0..result.size { preferences.are_followed(@request, result, job) }
 
   order = turn_order(@request, preferences.job_boosts)
   var bookings = List<Booking?>.filled(order.size, none)
@@ -49,7 +82,7 @@ pub fn Openings.book_all(self, preferences: Preferences) -> List<Booking?> {
     // A booking is never moved, so what holds for a job after its turn holds to the end.
     invariant is_sound(@request, bookings)
     invariant every later in turn..order.size { bookings[order[later]] is none }
-    invariant every done in 0..turn { is_served_fairly(@request, bookings, order[done]) }
+    invariant every done in 0..turn { preferences.are_followed(@request, bookings, order[done]) }
 
     bookings[job] = @earliest_booking(bookings, job, preferences.crew_costs)
   }
@@ -59,14 +92,12 @@ pub fn Openings.book_all(self, preferences: Preferences) -> List<Booking?> {
 
 // Returns the position of each job, the most urgent first.
 fn turn_order(request: Request, boosts: [Int]) -> List<Size> {
+  require boosts.size >= request.jobs.size
   claim result.size == request.jobs.size
   claim every job in result { job < request.jobs.size }
   claim every job in 0..result.size { result.has(job) }
   claim every later in 0..result.size {
-    every earlier in 0..later {
-      result[earlier] != result[later]
-        and request.jobs[result[earlier]].priority <= request.jobs[result[later]].priority
-    }
+    every earlier in 0..later { goes_before(request, boosts, result[earlier], result[later]) }
   }
 
   List<Size>
@@ -81,7 +112,7 @@ fn Openings.earliest_booking(self, bookings: [Booking?], job: Size, crew_costs: 
   }
 
   claim every other: Booking {
-    if is_workable(@request, job, other) and is_improved_by(result, other) {
+    if is_workable(@request, job, other) and is_preferred(crew_costs, other, result) {
       is_blocked(@request, bookings, job, other)
     }
   }
@@ -89,8 +120,11 @@ fn Openings.earliest_booking(self, bookings: [Booking?], job: Size, crew_costs: 
   blocked = blocked_starts(@request, bookings, job)
   var best: Booking? = none
   for crew, open in @starts[job] {
+    invariant if best is some(held) { held.crew < crew }
     invariant every other: Booking {
-      if other.crew < crew and is_workable(@request, job, other) and is_improved_by(best, other) {
+      if other.crew < crew
+          and is_workable(@request, job, other)
+          and is_preferred(crew_costs, other, best) {
         is_blocked(@request, bookings, job, other)
       }
     }
