@@ -4,7 +4,7 @@ import ./forecast { Forecast, calm_is_harmless }
 import ./jobs { Job }
 import ./reasons { Reason, explain, is_true }
 import ./request { Request }
-import ./rules { Booking, is_served_fairly, is_sound }
+import ./rules { Booking, is_served_fairly, is_sound, settles_ties_well }
 import ./search { best_bookings }
 
 pub type Outcome = booked(Visit) | left_out(Reason)
@@ -24,6 +24,7 @@ pub fn plan(request: Request) -> List<Outcome> {
   claim result.size == request.jobs.size
   claim is_sound(request, bookings_of(result))
   claim every job in 0..result.size { is_served_fairly(request, bookings_of(result), job) }
+  claim settles_ties_well(request, bookings_of(result))
   claim every job in 0..result.size {
     if result[job] is :left_out(reason) { is_true(reason, request, bookings_of(result), job) }
   }

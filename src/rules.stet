@@ -60,3 +60,49 @@ pub spec fn is_served_fairly(request: Request, bookings: [Booking?], job: Int) -
 pub spec fn is_improved_by(current: Booking?, other: Booking) -> Bool {
   if current is some(booking) { other.start < booking.start } else { true }
 }
+
+// Ties are settled in the usual way, unless the schedule fits more than that one would.
+pub spec fn settles_ties_well(request: Request, bookings: [Booking?]) -> Bool {
+  any usual: List<Booking?> {
+    is_usual(request, usual) and (bookings == usual or fits_more(request, bookings, usual))
+  }
+}
+
+// The schedule in which equal jobs go in the order listed, and each gets the soonest start that's
+// left, and then the crew with the fewest skills.
+pub spec fn is_usual(request: Request, bookings: [Booking?]) -> Bool {
+  is_sound(request, bookings) and every job in 0..bookings.size {
+    every better: Booking {
+      if is_workable(request, job, better)
+          and is_usually_preferred(request, better, bookings[job]) {
+        any rival in 0..bookings.size {
+          (request.jobs[rival].priority, rival) < (request.jobs[job].priority, job)
+            and bookings[rival] is some(theirs)
+            and clash(request, job, better, rival, theirs)
+        }
+      }
+    }
+  }
+}
+
+spec fn is_usually_preferred(request: Request, other: Booking, current: Booking?) -> Bool {
+  held = current else return true
+  max(other.crew, held.crew) < request.crews.size
+    and (other.start, request.crews[other.crew].skills.size, other.crew)
+      < (held.start, request.crews[held.crew].skills.size, held.crew)
+}
+
+// At some priority, `a` leaves out fewer jobs than `b`, and as many at each more urgent one.
+pub spec fn fits_more(request: Request, a: [Booking?], b: [Booking?]) -> Bool {
+  any priority: Int {
+    left_out(request, a, priority) < left_out(request, b, priority)
+      and every higher in 1..priority {
+        left_out(request, a, higher) == left_out(request, b, higher)
+      }
+  }
+}
+
+pub spec fn left_out(request: Request, bookings: [Booking?], priority: Int) -> Int {
+  range_list(0, min(bookings.size, request.jobs.size))
+    .count(job => bookings[job] is none and request.jobs[job].priority == priority)
+}

@@ -2,7 +2,9 @@
 // schedule comes from `book_all`, so nothing here can break a rule.
 import ./booking { Openings, Preferences }
 import ./request { Request }
-import ./rules { Booking, is_served_fairly, is_sound }
+import ./rules {
+  Booking, fits_more, is_served_fairly, is_sound, is_usual, left_out, settles_ties_well,
+}
 
 // Each round costs as much as the first, and later ones seldom gain a job.
 const rounds = 12
@@ -10,6 +12,7 @@ const rounds = 12
 pub fn best_bookings(openings: Openings) -> List<Booking?> {
   claim is_sound(openings.request, result)
   claim every job in 0..result.size { is_served_fairly(openings.request, result, job) }
+  claim settles_ties_well(openings.request, result)
 
   request = openings.request
 
@@ -20,8 +23,12 @@ pub fn best_bookings(openings: Openings) -> List<Booking?> {
   }
 
   var best = openings.book_all(preferences)
+  spec usual = best
+  prove is_usual(request, usual)
   var waiting = crowded_out(openings, best)
   for round in 1..rounds {
+    invariant best == usual or fits_more(request, best, usual)
+
     if waiting.is_empty() { break }
     if round < rounds - 1 {
       favor(edit preferences, openings, waiting)
@@ -32,7 +39,7 @@ pub fn best_bookings(openings: Openings) -> List<Booking?> {
 
     attempt = openings.book_all(preferences)
     waiting = crowded_out(openings, attempt)
-    if shortfall(request, attempt) < shortfall(request, best) { best = attempt }
+    if beats(request, attempt, best) { best = attempt }
   }
 
   best
@@ -55,13 +62,59 @@ fn favor(edit preferences: Preferences, openings: Openings, waiting: [Size]) {
   }
 }
 
+fn beats(request: Request, a: [Booking?], b: [Booking?]) -> Bool {
+  require a.size == request.jobs.size, b.size == request.jobs.size
+  claim result == fits_more(request, a, b)
+
+  (mine, theirs) = (shortfall(request, a), shortfall(request, b))
+  proof {
+    lower_key(mine, theirs)
+    lower_key(theirs, mine)
+  }
+
+  prove mine < theirs or theirs < mine or mine == theirs
+  mine < theirs
+}
+
 // Returns a key that's lower for a better schedule: the negated priorities of the jobs left out,
 // the most urgent first. So one job outweighs any number of less urgent ones.
 fn shortfall(request: Request, bookings: [Booking?]) -> List<Int> {
-  var left_out = List<Int>()
-  for job, booking in bookings {
-    if booking is none { left_out.push(-request.jobs[job].priority) }
+  require bookings.size == request.jobs.size
+  claim is_descending(result)
+  claim every item in result { -Int.max_value() <= item < 0 }
+  claim every priority: Int {
+    result.count_of(-priority) == left_out(request, bookings, priority)
   }
 
-  left_out.sorted().reversed()
+  var missed = List<Int>()
+  for job, booking in bookings {
+    invariant every item in missed { -Int.max_value() <= item < 0 }
+    invariant every priority: Int {
+      missed.count_of(-priority) == left_out(request, bookings[..job], priority)
+    }
+
+    if booking is none { missed.push(-request.jobs[job].priority) }
+  }
+
+  missed.sorted().reversed()
+}
+
+spec fn is_descending(key: [Int]) -> Bool {
+  every later in 0..key.size {
+    every earlier in 0..later { key[earlier] >= key[later] }
+  }
+}
+
+// The lower of two keys has fewer of some item, and as many of each greater one.
+proof fn lower_key(a: [Int], b: [Int]) {
+  require is_descending(a), is_descending(b)
+  claim if a < b {
+    any item in b {
+      a.count_of(item) < b.count_of(item) and every greater: Int {
+        if greater > item { a.count_of(greater) == b.count_of(greater) }
+      }
+    }
+  }
+
+  if a.size > 0 and b.size > 0 and a[0] == b[0] { lower_key(a[1..], b[1..]) }
 }

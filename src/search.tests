@@ -36,6 +36,14 @@ test "between equals, the job that's listed first wins" {
   expect booked_names(calm_request(3, [sample_crew("Ada")], jobs)) == ["a"]
 }
 
+test "of the crews that could start equally soon, the one with the fewest skills gets the job" {
+  (versatile, plain) = (sample_crew("Ada", ["rope", "wiring"]), sample_crew("Bo", ["rope"]))
+  for (crews, crew) in [([versatile, plain], 1), ([plain, versatile], 0)] {
+    request = calm_request(3, crews, [sample_job("oil")])
+    expect best_bookings(Openings.new(request)) == [Booking { crew, start: 10 }]
+  }
+}
+
 test "one job left out is worse than any number of less urgent ones" {
   request = calm_request(
     3,
