@@ -14,6 +14,12 @@ pub fn best_bookings(openings: Openings) -> List<Booking?> {
   claim every job in 0..result.size { is_served_fairly(openings.request, result, job) }
   claim settles_ties_well(openings.request, result)
 
+  // It tries at most 11 other ways, and none of them fits more than the one that it keeps.
+  claim Openings.book_all.calls.size <= 12
+  claim every call in Openings.book_all.calls {
+    if call.result is some(tried) { not fits_more(openings.request, tried, result) }
+  }
+
   request = openings.request
 
   // Jobs go in the order that they were listed, and crews with more skills are kept free.
@@ -28,6 +34,10 @@ pub fn best_bookings(openings: Openings) -> List<Booking?> {
   var waiting = crowded_out(openings, best)
   for round in 1..rounds {
     invariant best == usual or fits_more(request, best, usual)
+    invariant Openings.book_all.calls.size == round
+    invariant every call in Openings.book_all.calls {
+      if call.result is some(tried) { not fits_more(request, tried, best) }
+    }
 
     if waiting.is_empty() { break }
     if round < rounds - 1 {
@@ -39,7 +49,11 @@ pub fn best_bookings(openings: Openings) -> List<Booking?> {
 
     attempt = openings.book_all(preferences)
     waiting = crowded_out(openings, attempt)
-    if beats(request, attempt, best) { best = attempt }
+    if beats(request, attempt, best) {
+      // So the attempt also beats all that the best one did.
+      proof beats_the_beaten(request, attempt, best)
+      best = attempt
+    }
   }
 
   best
@@ -74,6 +88,14 @@ fn beats(request: Request, a: [Booking?], b: [Booking?]) -> Bool {
 
   prove mine < theirs or theirs < mine or mine == theirs
   mine < theirs
+}
+
+proof fn beats_the_beaten(request: Request, a: [Booking?], b: [Booking?]) {
+  require fits_more(request, a, b)
+  claim every c: List<Booking?> {
+    (if fits_more(request, b, c) { fits_more(request, a, c) })
+      and if fits_more(request, c, a) { fits_more(request, c, b) }
+  }
 }
 
 // Returns a key that's lower for a better schedule: the negated priorities of the jobs left out,

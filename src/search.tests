@@ -44,6 +44,30 @@ test "of the crews that could start equally soon, the one with the fewest skills
   }
 }
 
+// Each try steers work away from the specialist by one skill's worth, so this takes all ten.
+test "ten tries steer an urgent job to a crew with far more skills, to free a specialist" {
+  crews = [sample_crew("Ada", ["wiring"]), sample_crew("Bo", List.filled_by(10, i => "skill {i}"))]
+  cable = Job { ..sample_job("cable", "T2", priority: 2), skills: ["wiring"] }
+  expect booked_names(calm_request(3, crews, [sample_job("oil"), cable])) == ["oil", "cable"]
+}
+
+// Each blade job needs the middle of the window, and gets its turn before the two longer jobs do.
+test "ten tries give the jobs that keep being left out their turn" {
+  gentle = Stage { minutes: 60, wind_limit: 6.0 }
+  blades = List.filled_by(10, i => Job { ..sample_job("blade {i}"), work: gentle })
+  jobs = blades + [sample_job("a", work: 70), sample_job("b", work: 70)]
+  forecast = hourly([8.0, 8.0, 5.0, 5.0, 8.0, 8.0])
+  expect booked_names(Request.new(forecast, sample_site(), [sample_crew("Ada")], jobs))
+    == ["a", "b"]
+}
+
+// Any one long job fills the window, and there are enough of them to use up the other tries.
+test "the last try puts the shortest jobs first" {
+  longs = List.filled_by(11, i => sample_job("long {i}", work: 180))
+  jobs = longs + [sample_job("a"), sample_job("b")]
+  expect booked_names(calm_request(5, [sample_crew("Ada")], jobs)) == ["a", "b"]
+}
+
 test "one job left out is worse than any number of less urgent ones" {
   request = calm_request(
     3,
