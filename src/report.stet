@@ -31,9 +31,16 @@ pub data LeftOut { job: Text, priority: Int, reason: Text, explanation: Text }
 // `outcomes` has to be the plan for this request.
 pub fn Report.new(request: Request, outcomes: [Outcome]) -> Report {
   require outcomes.size == request.jobs.size
+  claim result.booked.size + result.left_out.size == outcomes.size
+  claim every index in 0..outcomes.size {
+    result.shows(request, request.jobs[index], outcomes[index])
+  }
 
   var report = Report { booked: [], left_out: [] }
   for index, job in request.jobs {
+    invariant report.booked.size + report.left_out.size == index
+    invariant every done in 0..index { report.shows(request, request.jobs[done], outcomes[done]) }
+
     match outcomes[index] {
       :booked(visit) => report.booked.push(Booked {
         crew: request.crews[visit.crew].name,
@@ -57,6 +64,24 @@ pub fn Report.new(request: Request, outcomes: [Outcome]) -> Report {
   report.booked.sort_by(row => (row.crew[..], row.climb_at.minute))
   report.left_out.sort_by(row => row.priority)
   report
+}
+
+// The job has a row, with the crew and the times that it was given, or with its reason.
+pub spec fn Report.shows(self, request: Request, job: Job, outcome: Outcome) -> Bool {
+  match outcome {
+    :booked(visit) => any row in @booked {
+      (row.job, row.turbine) == (job.name, job.turbine)
+        and request.crews.get(visit.crew)?.name == row.crew
+        and row.climb_at.minute == visit.climb_at
+        and row.work_at.minute == visit.work_at
+        and row.descend_at.minute == visit.descend_at
+        and row.down_at.minute == visit.down_at
+        and row.window_closes.minute == visit.window_closes
+    }
+    :left_out(reason) => any row in @left_out {
+      row.job == job.name and row.priority == job.priority and row.reason == code_of(reason)
+    }
+  }
 }
 
 fn stamp(minute: Int) -> Stamp {
