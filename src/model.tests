@@ -4,7 +4,8 @@ import random
 import ./crews { Crew, Shift }
 import ./forecast { Forecast, Reading, Speed }
 import ./jobs { Job, Stage }
-import ./planner { Outcome, plan }
+import ./planner { Outcome, Visit, plan }
+import ./reasons { Reason }
 import ./request { Request }
 import ./site { Route, Site }
 
@@ -149,6 +150,89 @@ fn Farm.expected(self, outcomes: [Outcome], index: Int) -> (Text, Int?) {
   if weather.any(calm => calm[1]) { ("climb", none) } else { ("work", none) }
 }
 
+// Books the jobs by priority and then as listed, with no search.
+fn Farm.usual_plan(self) -> List<Outcome> {
+  // Any reason will do here, since only the visits are compared.
+  var outcomes = List<Outcome>.filled(@jobs.size, :left_out(:no_qualified_crew))
+  for priority in 1..=3 {
+    for index, job in @jobs {
+      if job.priority == priority and @usual_visit(outcomes, index) is some(visit) {
+        outcomes[index] = :booked(visit)
+      }
+    }
+  }
+
+  outcomes
+}
+
+fn Farm.usual_visit(self, outcomes: [Outcome], index: Int) -> Visit? {
+  job = @jobs[index]
+  crews =
+    List<Size>.filled_by(@crews.size, crew => crew).sorted_by(crew => @crews[crew].skills.size)
+  for climb_at in 0..horizon {
+    for crew in crews {
+      if not @suits(@crews[crew], job, climb_at) { continue }
+      if @obstacles(outcomes, index, crew, climb_at) == [] { return @visit(job, crew, climb_at) }
+    }
+  }
+
+  none
+}
+
+fn Farm.visit(self, job: Job, crew: Size, climb_at: Int) -> Visit {
+  down_at = climb_at + length(job)
+  descend_at = down_at - job.descent.minutes
+  work_at = descend_at - job.work.minutes
+  window_closes = @calm_until(descend_at, job.descent.wind_limit)
+  Visit { crew, climb_at, work_at, descend_at, down_at, window_closes }
+}
+
+fn Farm.calm_until(self, start: Int, limit: F64) -> Int {
+  var minute = start
+  while @is_calm(minute, limit) { minute += 1 }
+  minute
+}
+
+// Returns how many jobs of each priority are left out, the most urgent first.
+fn Farm.losses(self, outcomes: [Outcome]) -> List<Int> {
+  var counts = List.filled(3, 0)
+  for index, outcome in outcomes {
+    if outcome is :left_out(_) { counts[@jobs[index].priority - 1] += 1 }
+  }
+
+  counts
+}
+
+fn visits(outcomes: [Outcome]) -> List<Visit?> {
+  outcomes.map(outcome => if outcome is :booked(visit) { some(visit) } else { none })
+}
+
+// Checks the times and the jobs that a reason names.
+fn Farm.check_details(self, outcomes: [Outcome], index: Int, reason: Reason) {
+  job = @jobs[index]
+  starts = List.filled_by(horizon, start => start)
+  match reason {
+    :no_time_to_descend(miss) => {
+      expect miss.start
+        == starts.first_where(start => @calm_stages(job, start) == [true, true, false])
+      finished = miss.start + length(job) - job.descent.minutes
+      expect miss.closes == @calm_until(finished, job.descent.wind_limit)
+    }
+    :no_crew_on_shift(first) => {
+      expect first == starts.first_where(start => @calm_stages(job, start) == [true, true, true])
+    }
+    :crowded_out(opening, rivals) => {
+      expect opening.start
+        == starts.first_where(start => @crews.any(crew => @suits(crew, job, start)))
+      expect @suits(@crews[opening.crew], job, opening.start)
+      in_the_way = @obstacles(outcomes, index, opening.crew, opening.start)
+      expect rivals.map(rival => Int(rival))
+        == in_the_way.filter(other => @jobs[other].priority <= job.priority)
+    }
+    else => {}
+  }
+}
+
 fn summary(outcome: Outcome) -> (Text, Int?) {
   match outcome {
     :booked(visit) => ("booked", visit.climb_at)
@@ -161,7 +245,7 @@ fn summary(outcome: Outcome) -> (Text, Int?) {
   }
 }
 
-// Returns the names of the plan's outcomes.
+// Returns the names of the plan's outcomes, and one more if the search changed the plan.
 fn check_farm(seed: u64) -> List<Text> {
   farm = random_farm(seed)
   forecast = Forecast.new(farm.readings, max_step)
@@ -170,21 +254,28 @@ fn check_farm(seed: u64) -> List<Text> {
   expect outcomes.size == farm.jobs.size
   for index, outcome in outcomes {
     expect summary(outcome) == farm.expected(outcomes, index)
+    if outcome is :left_out(reason) { farm.check_details(outcomes, index, reason) }
     :booked(visit) = outcome else continue
     job = farm.jobs[index]
-    expect visit.down_at == visit.climb_at + length(job)
+    expect visit == farm.visit(job, visit.crew, visit.climb_at)
     expect farm.suits(farm.crews[visit.crew], job, visit.climb_at)
     expect farm.obstacles(outcomes, index, visit.crew, visit.climb_at) == []
-    expect not farm.is_calm(visit.window_closes, job.descent.wind_limit)
   }
 
-  outcomes.map(outcome => summary(outcome).0)
+  var names = outcomes.map(outcome => summary(outcome).0)
+  usual = farm.usual_plan()
+  if visits(outcomes) != visits(usual) {
+    expect farm.losses(outcomes) < farm.losses(usual)
+    names.push("gained by the search")
+  }
+
+  names
 }
 
 test "a plan agrees with the model" (seed: u64) { _ = check_farm(seed) }
 
-test "the random farms reach every kind of outcome" {
+test "the random farms reach every kind of outcome, and a plan that the search improves" {
   var seen = Set<Text>()
   for seed in 0..200 { seen.extend(check_farm(u64(seed))) }
-  expect seen.size == 7
+  expect seen.size == 8
 }
