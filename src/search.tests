@@ -61,9 +61,10 @@ test "ten tries give the jobs that keep being left out their turn" {
     == ["a", "b"]
 }
 
-// Any one long job fills the window, and there are enough of them to use up the other tries.
+// Any one slow climb fills the window, and there are too many of them for taking turns to help.
 test "the last try puts the shortest jobs first" {
-  longs = List.filled_by(11, i => sample_job("long {i}", work: 180))
+  slow = Stage { minutes: 160, wind_limit: 10.0 }
+  longs = List.filled_by(20, i => Job { ..sample_job("long {i}", work: 50), climb: slow })
   jobs = longs + [sample_job("a"), sample_job("b")]
   expect booked_names(calm_request(5, [sample_crew("Ada")], jobs)) == ["a", "b"]
 }
