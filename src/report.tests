@@ -1,5 +1,6 @@
 import ./crews { Crew }
 import ./forecast { Speed }
+import ./jobs { Stage }
 import ./planner { plan }
 import ./samples { calm_request, hourly, sample_crew, sample_job, sample_site }
 
@@ -56,6 +57,33 @@ test "a lack of calm weather is put in words" {
       + "No other start is safe either."
   expect refusal([5.0, 5.0, 5.0, none], crews, job).contains("because of a gap in the forecast.")
   expect refusal([5.0, 5.0, 5.0], crews, job).contains("because the forecast ends.")
+}
+
+// No two of its numbers are the same, so an explanation can't quote the wrong one unnoticed.
+fn uneven_job() -> Job {
+  Job {
+    ..sample_job("blade"),
+    climb: Stage { minutes: 25, wind_limit: 11.0 },
+    work: Stage { minutes: 80, wind_limit: 9.0 },
+    descent: Stage { minutes: 20, wind_limit: 12.0 },
+  }
+}
+
+test "an explanation quotes the stage that it blames" {
+  crews = [sample_crew("Ada")]
+  expect refusal([10.0, 10.0, 10.0], crews, uneven_job()).contains("80 min of wind under 9,")
+  slow_climb = Job { ..uneven_job(), climb: Stage { minutes: 45, wind_limit: 11.0 } }
+  expect refusal([5.0, 5.0, 5.0], crews, slow_climb).contains("the 45 min of wind under 11 that")
+}
+
+test "an explanation dates the times that fall on another day" {
+  (crews, storm) = ([sample_crew("Ada")], List<Speed?>.filled(23, 20.0))
+  expect refusal(storm + [5.0, 5.0, 5.0, 20.0], crews, uneven_job())
+    == "no_time_to_descend: A crew that climbed at 1970-01-01 23:00 would finish at 1970-01-02 00:45, "
+      + "with 15 of the 20 min that it needs to get down, "
+      + "because of wind of 20 at 1970-01-02 02:00. No other start is safe either."
+  expect refusal(storm + [20.0, 20.0, 5.0, 5.0, 5.0, 5.0], crews, uneven_job())
+    .contains("first allows it at 1970-01-02 01:00,")
 }
 
 test "a name can't add a line to the report" {
