@@ -57,6 +57,31 @@ test "parts that disagree are refused by name" {
     == `job "gearbox" is at "t1", which isn't in site.places`
 }
 
+test "every route reaches the site, and two that disagree are refused" {
+  route = `{"from": "quay", "to": "T1", "minutes": 25}`
+  second = `{"from": "T2", "to": "T1", "minutes": 40}`
+  site = read_request(sample_json.replace(route, "{route}, {second}")).site
+  expect site.travel("quay", "T1") == 25 and site.travel("T1", "T2") == 40
+  expect complaint(route, "{route}, {second.replace("T2", "quay")}")
+    == `the routes between "quay" and "T1" have different times`
+}
+
+test "a crew or a job that's listed twice is refused by name" {
+  crew = `{"name": "Ada", "base": "T2", "shifts": []}`
+  expect complaint(`"crews": [`, `"crews": [` + "{crew},") == `two crews are named "Ada"`
+  input = json.decode<Input>(sample_json)
+  expect read_request(json.encode(Input {
+    ..input,
+    jobs: input.jobs + input.jobs,
+  })) fails InvalidRequest { message: `two jobs are named "gearbox"` }
+}
+
+test "a field that's given twice is refused, and a wind that's left out is unknown" {
+  expect complaint(`"wind_limit": 10`, `"wind_limit": 10, "wind_limit": 30`)
+    == `"jobs[0].work.wind_limit": appears twice`
+  expect read_request(sample_json.replace(`, "wind": 7`, "")).forecast.readings[1].wind is none
+}
+
 test "a damaged request is refused or planned, and never panics" (position: u16, new_byte: u8?) {
   var source = copy sample_json.bytes
   at = Int(position) % source.size
