@@ -89,6 +89,12 @@ for row in plan["booked"]:
         for at in range(start - start % STEP, end + STEP, STEP):
             assert at in winds and winds[at] < job[name]["wind_limit"], row
 
+    closes, limit = minute_of(row["window_closes"]), job["descent"]["wind_limit"]
+    last_calm = times[2] - times[2] % STEP
+    while winds.get(last_calm + STEP, limit) < limit:
+        last_calm += STEP
+    assert closes == last_calm, row
+
     trip = travel("T0", job["turbine"])
     assert any(start + trip <= times[0] and times[3] + trip <= end for start, end in shifts), row
     assert set(job["skills"]) <= set(skills[row["crew"]]), row
