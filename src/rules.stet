@@ -88,8 +88,8 @@ pub spec fn is_usual(request: Request, bookings: [Booking?]) -> Bool {
 spec fn is_usually_preferred(request: Request, other: Booking, current: Booking?) -> Bool {
   held = current else return true
   max(other.crew, held.crew) < request.crews.size
-    and (other.start, request.crews[other.crew].skills.size, other.crew)
-      < (held.start, request.crews[held.crew].skills.size, held.crew)
+    and (other.start, Set.of(request.crews[other.crew].skills).size, other.crew)
+      < (held.start, Set.of(request.crews[held.crew].skills).size, held.crew)
 }
 
 // At some priority, `a` leaves out fewer jobs than `b`, and as many at each more urgent one.

@@ -25,7 +25,7 @@ pub fn best_bookings(openings: Openings) -> List<Booking?> {
   // Jobs go in the order that they were listed, and crews with more skills are kept free.
   var preferences = Preferences {
     job_boosts: List.filled(request.jobs.size, 0),
-    crew_costs: request.crews.map(crew => crew.skills.size),
+    crew_costs: request.crews.map(crew => Set.of(crew.skills).size),
   }
 
   var best = openings.book_all(preferences)

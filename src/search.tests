@@ -44,6 +44,12 @@ test "of the crews that could start equally soon, the one with the fewest skills
   }
 }
 
+test "a skill that's listed twice counts once" {
+  crews = [sample_crew("Ada", ["rope", "wiring"]), sample_crew("Bo", ["rope", "rope", "rope"])]
+  request = calm_request(3, crews, [sample_job("oil")])
+  expect best_bookings(Openings.new(request)) == [Booking { crew: 1, start: 10 }]
+}
+
 // Each try steers work away from the specialist by one skill's worth, so this takes all ten.
 test "ten tries steer an urgent job to a crew with far more skills, to free a specialist" {
   crews = [sample_crew("Ada", ["wiring"]), sample_crew("Bo", List.filled_by(10, i => "skill {i}"))]
