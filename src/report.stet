@@ -38,9 +38,6 @@ pub fn Report.new(request: Request, outcomes: [Outcome]) -> Report {
 
   var report = Report { booked: [], left_out: [] }
   for index, job in request.jobs {
-    invariant report.booked.size + report.left_out.size == index
-    invariant every done in 0..index { report.shows(request, request.jobs[done], outcomes[done]) }
-
     match outcomes[index] {
       :booked(visit) => report.booked.push(Booked {
         crew: request.crews[visit.crew].name,

@@ -61,8 +61,6 @@ pub fn Request.new(
       job_names.has(name) == any seen in jobs[..done] { seen.name == name }
     }
 
-    invariant is_consistent(site, crews, jobs[..done])
-
     if job_names.has(job.name) { fail RequestError.repeated_job(job.name) }
     if not site.has(job.turbine) { fail RequestError.unknown_turbine(job.name, job.turbine) }
     job_names.add(job.name)

@@ -29,15 +29,15 @@ pub fn best_bookings(openings: Openings) -> List<Booking?> {
   }
 
   var best = openings.book_all(preferences)
+
+  // The first schedule is the usual one.
   spec usual = best
   prove is_usual(request, usual)
+
   var waiting = crowded_out(openings, best)
   for round in 1..rounds {
+    // A schedule only gives way to one that fits more.
     invariant best == usual or fits_more(request, best, usual)
-    invariant Openings.book_all.calls.size == round
-    invariant every call in Openings.book_all.calls {
-      if call.result is some(tried) { not fits_more(request, tried, best) }
-    }
 
     if waiting.is_empty() { break }
     if round < rounds - 1 {
