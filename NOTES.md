@@ -30,7 +30,8 @@
 - Any two of a crew's visits have the direct route's time between them, even if going by way of
   another place is quicker. The wind doesn't limit travel.
 - Names of places and skills have to match exactly, including case.
-- A request is refused if it has an unknown field, a place that isn't in `site.places`, two crews or
-  two jobs with one name, two different times for a route, or a negative wind.
+- A request is refused if it has an unknown or repeated field, or a negative wind.
+- A reading with no `wind` field counts as one whose wind isn't known.
 - Unless another choice fits more, equal jobs go in the order listed, and of the crews that could
-  start equally soon, the one with the fewest skills gets the job.
+  start equally soon, the one with the fewest skills gets the job. A repeated skill counts once, and
+  if that still leaves a tie, the crew that's listed first gets it.

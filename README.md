@@ -76,16 +76,39 @@ On a two-week forecast, 300 jobs and 10 crews take about 0.1 s, and 2,000 jobs a
 ## What's proved, and what's tested
 These are proved of every plan that `plan` returns:
 - Each stage of a visit gets its full time, in wind under its limit. No stage meets a gap, a missing
-  reading, or a time outside the forecast, and the crew is down by the time its window closes.
+  reading, or a time outside the forecast.
+- A visit's window closes just when the forecast stops showing wind under the descent's limit, and
+  the crew is down by then.
 - A crew's visits never overlap, and have at least the site's travel time between them. Visits to
   one tower never overlap.
 - A crew has the skills for each of its jobs, and a shift that holds the job and both trips.
 - A job is left out, or starts later than the weather and the crews allow, only if every booking
   that would serve it better clashes with a job that's at least as urgent.
-- Each job has exactly one outcome, and the reason for leaving one out is true of it.
+- Equal jobs go in the order listed, and a tie between crews goes to the one with the fewest skills,
+  unless the plan fits more than that would. The search tries at most 11 other ways, and none of
+  them fits more than the one that it keeps.
+- Each job has exactly one outcome, and the reason for leaving one out is the first that's true of
+  it. The start or the opening that a reason names is the earliest, its hazard is in the forecast,
+  and it lists just the jobs that clash with that opening and are at least as urgent.
 
-These are only tested: looking up a travel time, building a request and refusing a bad one, which
-reason is given if several are true, which hazard is named for a closed window, how well ties are
-settled, reading JSON, and writing the report. Plans for small random farms are compared with a model
-that tries every minute, and a script checks the built command's plan for 2,000 jobs. Overflow and
-indexes that aren't proved safe are checked at run time.
+These are proved of what goes into a plan, and what's made from it:
+- A trip takes the time of the route that the site was given, in either direction. With no route it
+  takes the usual time, and staying in one place takes none.
+- A forecast keeps all of its readings, and a request keeps its forecast, site, crews and jobs.
+- Building them fails for just these faults: two readings for one time, two crews or two jobs with
+  one name, an unknown place, a route from a place to itself, or two times for one route.
+- The report has one row for each job. A booked job's row has the plan's crew and times.
+
+The proofs start at the library's values and stop at the report's rows. They cover calls that return,
+and don't show that every call does. Overflow and indexes that aren't proved safe are checked at run
+time, as are the ranges of winds, times and priorities, and that a shift ends after it starts.
+
+These are only tested:
+- Reading JSON and timestamps, which fault a refusal names, and the exit codes.
+- The order of the report's rows, the words for each reason, and printing the table or the JSON.
+- Which hazard is named, if a window closes for more than one.
+- Which other ways the search tries, and so how much they gain. The tests have small farms that fit
+  only on the tenth of them, or only on the eleventh.
+
+Plans for small random farms are also compared with a model that tries every minute, and a script
+checks the built command's plan for 2,000 jobs.
