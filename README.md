@@ -99,9 +99,10 @@ These are proved of what goes into a plan, and what's made from it:
   one name, an unknown place, a route from a place to itself, or two times for one route.
 - The report has one row for each job. A booked job's row has the plan's crew and times.
 
-The proofs start at the library's values and stop at the report's rows. They cover calls that return,
-and don't show that every call does. Overflow and indexes that aren't proved safe are checked at run
-time, as are the ranges of winds, times and priorities, and that a shift ends after it starts.
+The proofs start at the library's values and stop at the report's rows. They cover calls that
+return, and don't show that every call does. Overflow and indexes that aren't proved safe are
+checked at run time. So are the ranges of winds, times and priorities, and that a shift ends after
+it starts.
 
 These are only tested:
 - Reading JSON and timestamps, which fault a refusal names, and the exit codes.
