@@ -57,6 +57,12 @@ test "ten tries steer an urgent job to a crew with far more skills, to free a sp
   expect booked_names(calm_request(3, crews, [sample_job("oil"), cable])) == ["oil", "cable"]
 }
 
+test "a crew with a dozen skills takes an urgent job, to free a specialist" {
+  crews = [sample_crew("Ada", ["wiring"]), sample_crew("Bo", List.filled_by(12, i => "skill {i}"))]
+  cable = Job { ..sample_job("cable", "T2", priority: 2), skills: ["wiring"] }
+  expect booked_names(calm_request(3, crews, [sample_job("oil"), cable])) == ["oil", "cable"]
+}
+
 // Each blade job needs the middle of the window, and gets its turn before the two longer jobs do.
 test "ten tries give the jobs that keep being left out their turn" {
   gentle = Stage { minutes: 60, wind_limit: 6.0 }
