@@ -63,6 +63,15 @@ test "a crew with a dozen skills takes an urgent job, to free a specialist" {
   expect booked_names(calm_request(3, crews, [sample_job("oil"), cable])) == ["oil", "cable"]
 }
 
+test "a specialist is freed, whatever else the crews can do" (ada_extras: u8, bo_extras: u8) {
+  ada = sample_crew("Ada", List.filled_by(ada_extras, i => "skill {i}") + ["wiring"])
+  bo = sample_crew("Bo", List.filled_by(bo_extras, i => "skill {i}"))
+  cable = Job { ..sample_job("cable", "T2", priority: 2), skills: ["wiring"] }
+  for crews in [[ada, bo], [bo, ada]] {
+    expect booked_names(calm_request(3, crews, [sample_job("oil"), cable])) == ["oil", "cable"]
+  }
+}
+
 // Each blade job needs the middle of the window, and gets its turn before the two longer jobs do.
 test "ten tries give the jobs that keep being left out their turn" {
   gentle = Stage { minutes: 60, wind_limit: 6.0 }
