@@ -68,10 +68,12 @@ fn crowded_out(openings: Openings, bookings: [Booking?]) -> List<Size> {
 
 // Gives these jobs an earlier turn, and steers other work away from the crews that could do them.
 fn favor(edit preferences: Preferences, openings: Openings, waiting: [Size]) {
+  // Being needed for a job outweighs any difference in skills.
+  weight = 1 + (openings.request.crews.map(crew => crew.skills.size).max() else 0)
   for job in waiting {
     preferences.job_boosts[job] += 1
     for crew, open in openings.starts[job] {
-      if not open.is_empty() { preferences.crew_costs[crew] += 1 }
+      if not open.is_empty() { preferences.crew_costs[crew] += weight }
     }
   }
 }

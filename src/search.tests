@@ -50,15 +50,9 @@ test "a skill that's listed twice counts once" {
   expect best_bookings(Openings.new(request)) == [Booking { crew: 1, start: 10 }]
 }
 
-// Each try steers work away from the specialist by one skill's worth, so this takes all ten.
-test "ten tries steer an urgent job to a crew with far more skills, to free a specialist" {
-  crews = [sample_crew("Ada", ["wiring"]), sample_crew("Bo", List.filled_by(10, i => "skill {i}"))]
-  cable = Job { ..sample_job("cable", "T2", priority: 2), skills: ["wiring"] }
-  expect booked_names(calm_request(3, crews, [sample_job("oil"), cable])) == ["oil", "cable"]
-}
-
-test "a crew with a dozen skills takes an urgent job, to free a specialist" {
-  crews = [sample_crew("Ada", ["wiring"]), sample_crew("Bo", List.filled_by(12, i => "skill {i}"))]
+test "a crew with far more skills takes an urgent job, to free a specialist" {
+  skills = List.filled_by(each(10, 12), i => "skill {i}")
+  crews = [sample_crew("Ada", ["wiring"]), sample_crew("Bo", skills)]
   cable = Job { ..sample_job("cable", "T2", priority: 2), skills: ["wiring"] }
   expect booked_names(calm_request(3, crews, [sample_job("oil"), cable])) == ["oil", "cable"]
 }
