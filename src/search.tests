@@ -23,6 +23,24 @@ test "an urgent job that anyone could do leaves the specialist free" {
   expect booked_names(calm_request(3, crews, [sample_job("oil"), cable])) == ["oil", "cable"]
 }
 
+// The cable would fit if Bo took the oil, but then the blade would have to wait for Bo.
+test "an urgent job isn't put off to make room for a less urgent one" {
+  crews = [sample_crew("Ada", ["wiring"], shift_end: 180), sample_crew("Bo", ["rope"])]
+  blade = Job { ..sample_job("blade", "T2"), skills: ["rope"] }
+  cable = Job { ..sample_job("cable", "T3", priority: 4), skills: ["wiring"] }
+  request = calm_request(12, crews, [sample_job("oil"), blade, cable])
+  expect best_bookings(Openings.new(request))
+    == [Booking { crew: 0, start: 10 }, Booking { crew: 1, start: 10 }, none]
+}
+
+test "a backlog of less urgent jobs doesn't keep a specialist from being freed" {
+  crews = [sample_crew("Ada", ["wiring"]), sample_crew("Bo", ["rope"])]
+  cable = Job { ..sample_job("cable", "T2", priority: 2), skills: ["wiring"] }
+  backlog = List.filled_by(2, i => Job { ..sample_job("paint {i}", "T3", 4), skills: ["rope"] })
+  expect booked_names(calm_request(3, crews, [sample_job("oil"), cable] + backlog))
+    == ["oil", "cable"]
+}
+
 test "two short jobs beat a long one of their priority, but not a more urgent one" {
   shorts = [sample_job("a", priority: 2), sample_job("b", priority: 2)]
   for (priority, expected) in [(2, "a b"), (1, "long")] {
