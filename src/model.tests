@@ -279,3 +279,28 @@ test "the random farms reach every kind of outcome, and a plan that the search i
   for seed in 0..200 { seen.extend(check_farm(u64(seed))) }
   expect seen.size == 8
 }
+
+// Returns when each job starts, if only those of this priority or a more urgent one are asked for.
+fn Farm.starts_through(self, priority: Int) -> Map<Text, Int> {
+  jobs = @jobs.filter(job => job.priority <= priority)
+  site = Site.new(places, usual_travel, @routes)
+  var starts = Map<Text, Int>()
+  for index, outcome in plan(Request.new(Forecast.new(@readings, max_step), site, @crews, jobs)) {
+    if outcome is :booked(visit) { starts[jobs[index].name] = visit.climb_at }
+  }
+
+  starts
+}
+
+// The farm gets more jobs than usual, so that they compete.
+test "less urgent jobs make no difference to whether or when a job is booked" (seed: u64) {
+  var farm = random_farm(seed), rng = random.new(seed)
+  for i in 0..12 { farm.jobs.push(random_job(edit rng, "extra job {i}")) }
+  among_all = farm.starts_through(3)
+  for priority in 1..=2 {
+    alone = farm.starts_through(priority)
+    for job in farm.jobs {
+      if job.priority <= priority { expect among_all.get(job.name) == alone.get(job.name) }
+    }
+  }
+}

@@ -61,10 +61,11 @@ pub spec fn is_improved_by(current: Booking?, other: Booking) -> Bool {
   if current is some(booking) { other.start < booking.start } else { true }
 }
 
-// Ties are settled in the usual way, unless the schedule fits more than that one would.
+// Ties are settled in the usual way, unless the schedule improves on that one.
 pub spec fn settles_ties_well(request: Request, bookings: [Booking?]) -> Bool {
   any usual: List<Booking?> {
-    is_usual(request, usual) and (bookings == usual or fits_more(request, bookings, usual))
+    is_usual(request, usual)
+      and (bookings == usual or any priority: Int { improves(request, bookings, usual, priority) })
   }
 }
 
@@ -90,6 +91,19 @@ spec fn is_usually_preferred(request: Request, other: Booking, current: Booking?
   max(other.crew, held.crew) < request.crews.size
     and (other.start, Set.of(request.crews[other.crew].skills).size, other.crew)
       < (held.start, Set.of(request.crews[held.crew].skills).size, held.crew)
+}
+
+// `a` leaves out fewer jobs of this priority than `b`, and no more urgent job pays for that.
+pub spec fn improves(request: Request, a: [Booking?], b: [Booking?], priority: Int) -> Bool {
+  left_out(request, a, priority) < left_out(request, b, priority)
+    and agree_through(request, a, b, priority - 1)
+}
+
+// Each job of this priority, or a more urgent one, has the same start in both, or none in either.
+pub spec fn agree_through(request: Request, a: [Booking?], b: [Booking?], priority: Int) -> Bool {
+  a.size == request.jobs.size and b.size == request.jobs.size and every job in 0..a.size {
+    if request.jobs[job].priority <= priority { a[job]?.start == b[job]?.start }
+  }
 }
 
 // At some priority, `a` leaves out fewer jobs than `b`, and as many at each more urgent one.
