@@ -10,6 +10,9 @@
   that minute is still under the limit. No margin is added, so put any in the descent's minutes.
 - **May two crews be on one tower at once?** The spec doesn't say. We never book that, since one
   crew's work can endanger the other.
+- **May an urgent job be put off, so that a less urgent one fits?** The spec leaves it to us, and we
+  never do it, even by a minute. Allowing it would book about 1% more jobs on random farms, but
+  could delay an urgent one by days.
 
 ## Rules that must always hold
 1. Nobody climbs, works or descends in wind that is at or over that stage's limit, so a crew that
@@ -18,7 +21,7 @@
 3. No crew is in two places at once, or short of time to travel between turbines.
 4. A crew gets only jobs that it has the skills for, and that fit in one of its shifts.
 5. No job is left out or made to wait, unless the weather, the crews or a job that is at least as
-   urgent stands in its way.
+   urgent stands in its way. Less urgent jobs never change whether or when a job is booked.
 6. Every job is either booked once, or left out with a reason that is true.
 
 ## Other rules

@@ -62,10 +62,12 @@ expect outcomes[0] is :booked(visit) and visit.climb_at == 15 and visit.down_at 
   the limit of the stage that the crew is in. Gaps, and times outside the forecast, are unsafe.
 - **Crews.** One crew needs all of a job's skills. The trip from its base, the job and the trip back
   have to fit in one shift. A tower has one crew on it at a time.
-- **Competing jobs.** The most urgent are booked first, each as early as it can go, and never wait
-  for a less urgent one. If jobs are crowded out, it tries up to 11 other ways to settle ties between
-  equal jobs and between crews, and keeps the plan that leaves out the fewest of priority 1, then of
-  2, and so on. That search can miss a plan that fits more.
+- **Competing jobs.** The most urgent are booked first, each as early as it can go. Less urgent jobs
+  make no difference to whether or when a job is booked, though they may change its crew. If jobs of
+  one priority are crowded out, it tries up to 11 other orders for that priority. For the first ten
+  priorities where some still are, it also tries steering work away from the crews that they need. A
+  try is kept if it fits more of that priority, and every more urgent job starts when it did. That
+  search can miss a plan that fits more.
 - **Reasons.** A job that's left out gets the first of these that applies: `no_qualified_crew`,
   `no_window_for_work`, `no_window_for_climb`, `no_time_to_descend`, `no_crew_on_shift` and
   `crowded_out`.
@@ -85,8 +87,10 @@ These are proved of every plan that `plan` returns:
 - A job is left out, or starts later than the weather and the crews allow, only if every booking
   that would serve it better clashes with a job that's at least as urgent.
 - Equal jobs go in the order listed, and a tie between crews goes to the one with the fewest skills,
-  unless the plan fits more than that would. The search tries at most 11 other ways, and none of
-  them fits more than the one that it keeps.
+  unless the plan fits more of some priority than that would, with the same start for every more
+  urgent job.
+- Each try that's kept fits more of its priority, and changes no more urgent job's start. At most 11
+  other orders are tried for a priority, and none of them fits more of it than the one that's kept.
 - Each job has exactly one outcome, and the reason for leaving one out is the first that's true of
   it. The start or the opening that a reason names is the earliest, its hazard is in the forecast,
   and it lists just the jobs that clash with that opening and are at least as urgent.
@@ -109,7 +113,8 @@ These are only tested:
 - The order of the report's rows, the words for each reason, and printing the table or the JSON.
 - Which hazard is named, if a window closes for more than one.
 - Which other ways the search tries, and so how much they gain. The tests have small farms that fit
-  only on the tenth of them, or only on the eleventh.
+  only in the tenth order, only in the eleventh, or only by freeing a specialist.
+- That taking the less urgent jobs out of a request changes no other job's start.
 
 Plans for small random farms are also compared with a model that tries every minute, and a script
 checks the built command's plan for 2,000 jobs.

@@ -1,6 +1,6 @@
 // Books jobs one at a time, the most urgent first, each as early as it can go.
 import ./request { Request }
-import ./rules { Booking, clash, is_served_fairly, is_sound, is_workable }
+import ./rules { Booking, agree_through, clash, is_fair_through, is_sound, is_workable }
 import ./timeline { Span, Times, covers }
 
 // When each crew could start each job, if there were no other jobs.
@@ -71,18 +71,45 @@ spec fn is_preferred(costs: [Int], other: Booking, current: Booking?) -> Bool {
 
 // Returns a booking for each job, or none where it doesn't fit.
 pub fn Openings.book_all(self, preferences: Preferences) -> List<Booking?> {
-  require preferences.job_boosts.size >= @request.jobs.size
-  claim is_sound(@request, result)
-  claim every job in 0..result.size { is_served_fairly(@request, result, job) }
-  claim every job in 0..result.size { preferences.are_followed(@request, result, job) }
+  @rebook(List<Booking?>.filled(@request.jobs.size, none), 0, Int.max_value(), preferences)
+}
 
-  order = turn_order(@request, preferences.job_boosts)
-  var bookings = List<Booking?>.filled(order.size, none)
+// Keeps the bookings up to the priority `kept`, and books the jobs after that afresh, up to the
+// priority `through`. Less urgent jobs are left unbooked.
+pub fn Openings.rebook(
+  self,
+  earlier: [Booking?],
+  kept: Int,
+  through: Int,
+  preferences: Preferences,
+) -> List<Booking?> {
+  require kept <= through, preferences.job_boosts.size >= @request.jobs.size
+  proved require is_fair_through(@request, earlier, kept)
+  claim is_fair_through(@request, result, through)
+  claim agree_through(@request, result, earlier, kept)
+  claim every job in 0..result.size {
+    if kept < @request.jobs[job].priority <= through {
+      preferences.are_followed(@request, result, job)
+    }
+  }
+
+  var bookings = List<Booking?>.filled_by(
+    earlier.size,
+    job => if @request.jobs[job].priority <= kept { earlier[job] } else { none },
+  )
+  order = turn_order(@request, kept, through, preferences.job_boosts)
   for turn, job in order {
     // A booking is never moved, so what holds for a job after its turn holds to the end.
     invariant is_sound(@request, bookings)
+    invariant every other in 0..bookings.size {
+      if @request.jobs[other].priority <= kept { bookings[other] == earlier[other] }
+    }
+
     invariant every later in turn..order.size { bookings[order[later]] is none }
     invariant every done in 0..turn { preferences.are_followed(@request, bookings, order[done]) }
+    invariant every other in 0..bookings.size {
+      if @request.jobs[other].priority > through { bookings[other] is none }
+    }
 
     bookings[job] = @earliest_booking(bookings, job, preferences.crew_costs)
   }
@@ -90,18 +117,22 @@ pub fn Openings.book_all(self, preferences: Preferences) -> List<Booking?> {
   bookings
 }
 
-// Returns the position of each job, the most urgent first.
-fn turn_order(request: Request, boosts: [Int]) -> List<Size> {
+// Returns the position of each job whose priority is after `kept` and up to `through`, the most
+// urgent first.
+fn turn_order(request: Request, kept: Int, through: Int, boosts: [Int]) -> List<Size> {
   require boosts.size >= request.jobs.size
-  claim result.size == request.jobs.size
   claim every job in result { job < request.jobs.size }
-  claim every job in 0..result.size { result.has(job) }
+  claim every job in 0..request.jobs.size {
+    result.has(job) == (kept < request.jobs[job].priority <= through)
+  }
+
   claim every later in 0..result.size {
     every earlier in 0..later { goes_before(request, boosts, result[earlier], result[later]) }
   }
 
   List<Size>
     .filled_by(request.jobs.size, job => job)
+    .filter(job => kept < request.jobs[job].priority <= through)
     .sorted_by(job => (request.jobs[job].priority, -boosts[job]))
 }
 

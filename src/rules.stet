@@ -57,6 +57,13 @@ pub spec fn is_served_fairly(request: Request, bookings: [Booking?], job: Int) -
   }
 }
 
+// The schedule is sound, and fair to each job of this priority or a more urgent one.
+pub spec fn is_fair_through(request: Request, bookings: [Booking?], priority: Int) -> Bool {
+  is_sound(request, bookings) and every job in 0..bookings.size {
+    if request.jobs[job].priority <= priority { is_served_fairly(request, bookings, job) }
+  }
+}
+
 pub spec fn is_improved_by(current: Booking?, other: Booking) -> Bool {
   if current is some(booking) { other.start < booking.start } else { true }
 }
@@ -103,16 +110,6 @@ pub spec fn improves(request: Request, a: [Booking?], b: [Booking?], priority: I
 pub spec fn agree_through(request: Request, a: [Booking?], b: [Booking?], priority: Int) -> Bool {
   a.size == request.jobs.size and b.size == request.jobs.size and every job in 0..a.size {
     if request.jobs[job].priority <= priority { a[job]?.start == b[job]?.start }
-  }
-}
-
-// At some priority, `a` leaves out fewer jobs than `b`, and as many at each more urgent one.
-pub spec fn fits_more(request: Request, a: [Booking?], b: [Booking?]) -> Bool {
-  any priority: Int {
-    left_out(request, a, priority) < left_out(request, b, priority)
-      and every higher in 1..priority {
-        left_out(request, a, higher) == left_out(request, b, higher)
-      }
   }
 }
 

@@ -1,144 +1,190 @@
-// Tries several ways to settle ties, and keeps the schedule that leaves out the least. Every
-// schedule comes from `book_all`, so nothing here can break a rule.
+// Tries other ways to settle ties, to fit the jobs that were crowded out. It takes one priority at
+// a time, and never looks at a less urgent job, so those can't affect the more urgent ones. Every
+// schedule comes from `rebook`, so nothing here can break a rule.
 import ./booking { Openings, Preferences }
+import ./jobs { Priority }
 import ./request { Request }
 import ./rules {
-  Booking, fits_more, is_served_fairly, is_sound, is_usual, left_out, settles_ties_well,
+  Booking, agree_through, improves, is_fair_through, is_served_fairly, is_sound, is_usual, left_out,
+  settles_ties_well,
 }
 
-// Each round costs as much as the first, and later ones seldom gain a job.
-const rounds = 12
+// The other orders that are tried for each priority. Later ones seldom gain a job.
+const orders = 11
+
+// Freeing crews books all the more urgent jobs again, which is too slow to do for every priority if
+// each job has its own.
+const most_tries_to_free_crews = 10
+
+// The best schedule so far, and the preferences that led to it.
+type Draft { bookings: List<Booking?>, preferences: Preferences }
 
 pub fn best_bookings(openings: Openings) -> List<Booking?> {
   claim is_sound(openings.request, result)
   claim every job in 0..result.size { is_served_fairly(openings.request, result, job) }
   claim settles_ties_well(openings.request, result)
-
-  // It tries at most 11 other ways, and none of them fits more than the one that it keeps.
-  claim Openings.book_all.calls.size <= 12
-  claim every call in Openings.book_all.calls {
-    if call.result is some(tried) { not fits_more(openings.request, tried, result) }
-  }
+  claim Draft.free_crews.calls.size <= 10
 
   request = openings.request
 
   // Jobs go in the order that they were listed, and crews with more skills are kept free.
-  var preferences = Preferences {
+  preferences = Preferences {
     job_boosts: List.filled(request.jobs.size, 0),
     crew_costs: request.crews.map(crew => Set.of(crew.skills).size),
   }
 
-  var best = openings.book_all(preferences)
-
-  // The first schedule is the usual one.
-  spec usual = best
+  usual = openings.book_all(preferences)
   prove is_usual(request, usual)
 
-  var waiting = crowded_out(openings, best)
-  for round in 1..rounds {
-    // A schedule only gives way to one that fits more.
-    invariant best == usual or fits_more(request, best, usual)
+  var draft = Draft { bookings: usual, preferences }
+  var settled = 0, tries_to_free_crews = 0
+  while next_priority(request, settled) is some(priority) {
+    invariant 0 <= settled and is_fair_through(request, draft.bookings, settled)
+    invariant Draft.free_crews.calls.size == tries_to_free_crews <= 10
+    invariant draft.bookings == usual
+      or any gained in 1..=settled { improves(request, draft.bookings, usual, gained) }
 
-    if waiting.is_empty() { break }
-    if round < rounds - 1 {
-      favor(edit preferences, openings, waiting)
-    } else {
-      // There seems to be more work than time, and then it's short jobs that get the most done.
-      preferences.job_boosts = request.jobs.map(job => -job.minutes())
+    // The usual bookings for this priority only hold if the more urgent ones haven't changed.
+    spec before = draft.bookings
+    if draft.bookings != usual {
+      draft.bookings = openings.rebook(draft.bookings, settled, priority, draft.preferences)
     }
 
-    attempt = openings.book_all(preferences)
-    waiting = crowded_out(openings, attempt)
-    if beats(request, attempt, best) {
-      // So the attempt also beats all that the best one did.
-      proof beats_the_beaten(request, attempt, best)
-      best = attempt
+    spec booked = draft.bookings
+    draft.reorder(openings, priority)
+    if tries_to_free_crews < most_tries_to_free_crews
+        and not crowded_out(openings, draft.bookings, priority).is_empty() {
+      draft.free_crews(openings, priority)
+      tries_to_free_crews += 1
+    }
+
+    prove draft.bookings == booked or improves(request, draft.bookings, booked, priority)
+    prove agree_through(request, draft.bookings, before, settled)
+    proof gains_are_kept(request, draft.bookings, before, usual, settled)
+    settled = priority
+  }
+
+  draft.bookings
+}
+
+// What a schedule gained at one priority isn't lost by changing less urgent jobs.
+proof fn gains_are_kept(
+  request: Request,
+  after: [Booking?],
+  before: [Booking?],
+  usual: [Booking?],
+  settled: Int,
+) {
+  require agree_through(request, after, before, settled)
+  claim every gained in 1..=settled {
+    if improves(request, before, usual, gained) { improves(request, after, usual, gained) }
+  }
+
+  prove every gained in 1..=settled {
+    left_out(request, after, gained) == left_out(request, before, gained)
+  }
+}
+
+fn next_priority(request: Request, after: Int) -> Priority? {
+  claim if result is some(next) { after < next }
+  claim every job in request.jobs {
+    if job.priority > after { result is some(next) and next <= job.priority }
+  }
+
+  request.jobs.map(job => job.priority).filter(priority => priority > after).min()
+}
+
+// Tries other orders for the jobs of one priority.
+fn Draft.reorder(edit self, openings: Openings, priority: Priority) {
+  proved require is_fair_through(openings.request, @bookings, priority)
+  claim is_fair_through(openings.request, @bookings, priority)
+  claim @bookings == old @bookings or improves(openings.request, @bookings, old @bookings, priority)
+
+  // It tries at most 11 other orders, and none of them fits more than the one that it keeps.
+  claim Openings.rebook.calls.size <= 11
+  claim every call in Openings.rebook.calls {
+    if call.result is some(tried) {
+      left_out(openings.request, tried, priority) >= left_out(openings.request, @bookings, priority)
     }
   }
 
-  best
+  var waiting = crowded_out(openings, @bookings, priority)
+  var trial = @preferences
+  for round in 0..orders {
+    invariant is_fair_through(openings.request, @bookings, priority)
+    invariant @bookings == old @bookings
+      or improves(openings.request, @bookings, old @bookings, priority)
+
+    if waiting.is_empty() { break }
+    if round < orders - 1 {
+      for job in waiting { trial.job_boosts[job] += 1 }
+    } else {
+      // There seems to be more work than time, and then it's short jobs that get the most done.
+      for index, job in openings.request.jobs {
+        if job.priority == priority { trial.job_boosts[index] = -job.minutes() }
+      }
+    }
+
+    attempt = openings.rebook(@bookings, priority - 1, priority, trial)
+    waiting = crowded_out(openings, attempt, priority)
+    if beats(openings.request, attempt, @bookings, priority) {
+      self = Draft { bookings: attempt, preferences: trial }
+    }
+  }
 }
 
-// Returns the jobs that were left out, but would have fitted on their own.
-fn crowded_out(openings: Openings, bookings: [Booking?]) -> List<Size> {
-  List<Size>
-    .filled_by(bookings.size, job => job)
-    .filter(job => bookings[job] is none and openings.starts[job].any(open => not open.is_empty()))
+// Tries steering work, including more urgent work, away from the crews that could do the jobs of
+// this priority that are crowded out.
+fn Draft.free_crews(edit self, openings: Openings, priority: Priority) {
+  proved require is_fair_through(openings.request, @bookings, priority)
+  claim is_fair_through(openings.request, @bookings, priority)
+  claim @bookings == old @bookings or improves(openings.request, @bookings, old @bookings, priority)
+
+  var trial = @preferences
+  steer(edit trial, openings, crowded_out(openings, @bookings, priority))
+  attempt = openings.rebook(@bookings, 0, priority, trial)
+  if beats(openings.request, attempt, @bookings, priority) {
+    self = Draft { bookings: attempt, preferences: trial }
+  }
 }
 
-// Gives these jobs an earlier turn, and steers other work away from the crews that could do them.
-fn favor(edit preferences: Preferences, openings: Openings, waiting: [Size]) {
+fn steer(edit preferences: Preferences, openings: Openings, waiting: [Size]) {
   // Being needed for a job outweighs any difference in skills.
   weight = 1 + (openings.request.crews.map(crew => crew.skills.size).max() else 0)
   for job in waiting {
-    preferences.job_boosts[job] += 1
     for crew, open in openings.starts[job] {
       if not open.is_empty() { preferences.crew_costs[crew] += weight }
     }
   }
 }
 
-fn beats(request: Request, a: [Booking?], b: [Booking?]) -> Bool {
-  require a.size == request.jobs.size, b.size == request.jobs.size
-  claim result == fits_more(request, a, b)
-
-  (mine, theirs) = (shortfall(request, a), shortfall(request, b))
-  proof {
-    lower_key(mine, theirs)
-    lower_key(theirs, mine)
-  }
-
-  prove mine < theirs or theirs < mine or mine == theirs
-  mine < theirs
+// Returns the jobs of this priority that were left out, but would have fitted on their own.
+fn crowded_out(openings: Openings, bookings: [Booking?], priority: Priority) -> List<Size> {
+  missing(openings.request, bookings, priority)
+    .filter(job => openings.starts[job].any(open => not open.is_empty()))
 }
 
-proof fn beats_the_beaten(request: Request, a: [Booking?], b: [Booking?]) {
-  require fits_more(request, a, b)
-  claim every c: List<Booking?> {
-    (if fits_more(request, b, c) { fits_more(request, a, c) })
-      and if fits_more(request, c, a) { fits_more(request, c, b) }
-  }
-}
-
-// Returns a key that's lower for a better schedule: the negated priorities of the jobs left out,
-// the most urgent first. So one job outweighs any number of less urgent ones.
-fn shortfall(request: Request, bookings: [Booking?]) -> List<Int> {
+fn missing(request: Request, bookings: [Booking?], priority: Priority) -> List<Size> {
   require bookings.size == request.jobs.size
-  claim is_descending(result)
-  claim every item in result { -Int.max_value() <= item < 0 }
-  claim every priority: Int {
-    result.count_of(-priority) == left_out(request, bookings, priority)
-  }
+  claim result.size == left_out(request, bookings, priority)
 
-  var missed = List<Int>()
+  var missed = List<Size>()
   for job, booking in bookings {
-    invariant every item in missed { -Int.max_value() <= item < 0 }
-    invariant every priority: Int {
-      missed.count_of(-priority) == left_out(request, bookings[..job], priority)
-    }
+    invariant missed.size == left_out(request, bookings[..job], priority)
 
-    if booking is none { missed.push(-request.jobs[job].priority) }
+    if booking is none and request.jobs[job].priority == priority { missed.push(job) }
   }
 
-  missed.sorted().reversed()
+  missed
 }
 
-spec fn is_descending(key: [Int]) -> Bool {
-  every later in 0..key.size {
-    every earlier in 0..later { key[earlier] >= key[later] }
-  }
-}
+fn beats(request: Request, a: [Booking?], b: [Booking?], priority: Priority) -> Bool {
+  require a.size == request.jobs.size, b.size == request.jobs.size
+  claim result == improves(request, a, b, priority)
 
-// The lower of two keys has fewer of some item, and as many of each greater one.
-proof fn lower_key(a: [Int], b: [Int]) {
-  require is_descending(a), is_descending(b)
-  claim if a < b {
-    any item in b {
-      a.count_of(item) < b.count_of(item) and every greater: Int {
-        if greater > item { a.count_of(greater) == b.count_of(greater) }
-      }
-    }
+  for index, job in request.jobs {
+    if job.priority < priority and a[index]?.start != b[index]?.start { return false }
   }
 
-  if a.size > 0 and b.size > 0 and a[0] == b[0] { lower_key(a[1..], b[1..]) }
+  missing(request, a, priority).size < missing(request, b, priority).size
 }

@@ -1,4 +1,4 @@
-import ./jobs { Job, Stage }
+import ./jobs { Job, Stage, StageMinutes }
 import ./samples { calm_request, hourly, sample_crew, sample_job, sample_site }
 
 fn booked_names(request: Request) -> List<Text> {
@@ -84,6 +84,36 @@ test "a specialist is freed, whatever else the crews can do" (ada_extras: u8, bo
   }
 }
 
+test "a specialist who was freed for one priority stays free when another is" {
+  crews = [
+    sample_crew("Ada", ["wiring"]),
+    sample_crew("Bo", ["rope"]),
+    sample_crew("Cy", ["oil", "paint"]),
+  ]
+  cable = Job { ..sample_job("cable", "T2", priority: 2), skills: ["wiring"] }
+  blade = Job { ..sample_job("blade", "T3", priority: 3), skills: ["rope"] }
+  expect booked_names(calm_request(3, crews, [sample_job("oil"), cable, blade]))
+    == ["oil", "cable", "blade"]
+}
+
+// The oil holds T1, so nothing can help the other jobs there.
+test "freeing a specialist is tried for ten priorities" {
+  crews = [sample_crew("Ada", ["wiring"]), sample_crew("Bo", ["rope"])]
+  hopeless = List.filled_by(9, i => sample_job("paint {i}", priority: 2 + i))
+  cable = Job { ..sample_job("cable", "T2", priority: 20), skills: ["wiring"] }
+  expect booked_names(calm_request(3, crews, [sample_job("oil"), cable] + hopeless))
+    == ["oil", "cable"]
+}
+
+test "each priority gets its own tries, around the more urgent jobs" {
+  lengths: List<StageMinutes> = [200, 60, 60]
+  urgent = List.filled_by(3, i => sample_job("urgent {i}", work: lengths[i]))
+  later = List.filled_by(3, i => sample_job("later {i}", "T2", priority: 2, work: lengths[i]))
+  crews = [sample_crew("Ada"), sample_crew("Bo")]
+  expect booked_names(calm_request(5, crews, urgent + later))
+    == ["urgent 1", "urgent 2", "later 1", "later 2"]
+}
+
 // Each blade job needs the middle of the window, and gets its turn before the two longer jobs do.
 test "ten tries give the jobs that keep being left out their turn" {
   gentle = Stage { minutes: 60, wind_limit: 6.0 }
@@ -109,6 +139,7 @@ test "one job left out is worse than any number of less urgent ones" {
     [sample_job("a"), sample_job("b", priority: 2), sample_job("c", priority: 3)],
   )
   booked = Booking { crew: 0, start: 0 }
-  expect shortfall(request, [booked, none, none]) < shortfall(request, [none, booked, booked])
-  expect shortfall(request, [booked, none, booked]) < shortfall(request, [booked, none, none])
+  expect beats(request, [booked, none, none], [none, booked, booked], 1)
+  expect not beats(request, [none, booked, booked], [booked, none, none], each(1, 2, 3))
+  expect beats(request, [booked, none, booked], [booked, none, none], 3)
 }

@@ -68,9 +68,14 @@ request = {
     "jobs": [{"name": name, **job} for name, job in jobs.items()],
 }
 
-command = [os.environ["PROGRAM"], "--json"]
-printed = subprocess.check_output(command, input=json.dumps(request).encode(), timeout=120)
-plan = json.loads(printed)
+
+def plan_of(request):
+    command = [os.environ["PROGRAM"], "--json"]
+    printed = subprocess.check_output(command, input=json.dumps(request).encode(), timeout=120)
+    return json.loads(printed)
+
+
+plan = plan_of(request)
 
 
 def travel(a, b):
@@ -104,3 +109,10 @@ for first, second in itertools.combinations(sorted(visits), 2):
     (_, down, crew, turbine), (up, _, next_crew, next_turbine) = first, second
     if crew == next_crew or turbine == next_turbine:
         assert up - down >= travel(turbine, next_turbine), (first, second)
+
+# The least urgent jobs make no difference to the others' starts.
+urgent = {name for name, job in jobs.items() if job["priority"] < 4}
+alone = plan_of({**request, "jobs": [job for job in request["jobs"] if job["name"] in urgent]})
+assert {row["job"]: row["climb_at"] for row in alone["booked"]} == {
+    row["job"]: row["climb_at"] for row in plan["booked"] if row["job"] in urgent
+}
