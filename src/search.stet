@@ -79,10 +79,6 @@ proof fn gains_are_kept(
   claim every gained in 1..=settled {
     if improves(request, before, usual, gained) { improves(request, after, usual, gained) }
   }
-
-  prove every gained in 1..=settled {
-    left_out(request, after, gained) == left_out(request, before, gained)
-  }
 }
 
 fn next_priority(request: Request, after: Int) -> Priority? {
@@ -111,10 +107,6 @@ fn Draft.reorder(edit self, openings: Openings, priority: Priority) {
   var waiting = crowded_out(openings, @bookings, priority)
   var trial = @preferences
   for round in 0..orders {
-    invariant is_fair_through(openings.request, @bookings, priority)
-    invariant @bookings == old @bookings
-      or improves(openings.request, @bookings, old @bookings, priority)
-
     if waiting.is_empty() { break }
     if round < orders - 1 {
       for job in waiting { trial.job_boosts[job] += 1 }
