@@ -1,12 +1,7 @@
-// The examples in README.md.
-import ./crews { Crew, Shift }
-import ./forecast { Forecast, Reading }
+// The README's demo.
 import ./input { read_request }
-import ./jobs { Job, Stage }
 import ./planner { plan }
 import ./report { Report }
-import ./request { Request }
-import ./site { Site }
 
 const readme: [u8] = embed "../README.md"
 const demo: [u8] = embed "../demo/farm.json"
@@ -14,16 +9,4 @@ const demo: [u8] = embed "../demo/farm.json"
 test "the demo prints what the README shows" {
   request = read_request(demo)
   expect readme.contains(Report(request, plan(request)).as_text())
-}
-
-test "the README's library example works" {
-  forecast = Forecast.new([Reading { at: 0, wind: 6.5 }, Reading { at: 180, wind: 8.0 }], 180)
-  site = Site.new(["Depot", "T1"], 15)
-  crew = Crew { name: "Alpha", base: "Depot", shifts: [Shift { start: 0, end: 480 }] }
-  ladder = Stage { minutes: 20, wind_limit: 12.0 }
-  work = Stage { minutes: 90, wind_limit: 10.0 }
-  job = Job { name: "Oil", turbine: "T1", priority: 1, climb: ladder, work, descent: ladder }
-
-  outcomes = plan(Request.new(forecast, site, [crew], [job]))
-  expect outcomes[0] is :booked(visit) and visit.climb_at == 15 and visit.down_at == 145
 }

@@ -1,0 +1,14 @@
+// The README's library example. From this folder it sees only what another program would.
+import windplan { Crew, Forecast, Job, Reading, Request, Shift, Site, Stage, plan }
+
+test "the README's library example works" {
+  forecast = Forecast.new([Reading { at: 0, wind: 6.5 }, Reading { at: 180, wind: 8.0 }], 180)
+  site = Site.new(["Depot", "T1"], 15)
+  crew = Crew { name: "Alpha", base: "Depot", shifts: [Shift { start: 0, end: 480 }] }
+  ladder = Stage { minutes: 20, wind_limit: 12.0 }
+  work = Stage { minutes: 90, wind_limit: 10.0 }
+  job = Job { name: "Oil", turbine: "T1", priority: 1, climb: ladder, work, descent: ladder }
+
+  outcomes = plan(Request.new(forecast, site, [crew], [job]))
+  expect outcomes[0] is :booked(visit) and visit.climb_at == 15 and visit.down_at == 145
+}
