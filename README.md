@@ -42,10 +42,13 @@ any offset. Use one unit and one measure for all winds and limits, such as hub-h
 | `jobs` | `name`, `turbine`, `priority` (1 is the most urgent), optional `skills`, and `climb`, `work` and `descent`, each with `minutes` and a `wind_limit` |
 
 ## The library
-`plan` in src/planner.stet returns an outcome for each job. It reads no files and no clock, and its
-times are minutes since 1970. src/readme.tests has this example with its imports:
+Add it to a Stet project with `stet add DIR farm/windplan`, where DIR is this folder. windplan.stet
+lists what you can import. `plan` returns an outcome for each job. It reads no files and no clock,
+and its times are minutes since 1970.
 
 ```
+import farm/windplan { Crew, Forecast, Job, Reading, Request, Shift, Site, Stage, plan }
+
 forecast = Forecast.new([Reading { at: 0, wind: 6.5 }, Reading { at: 180, wind: 8.0 }], 180)
 site = Site.new(["Depot", "T1"], 15)
 crew = Crew { name: "Alpha", base: "Depot", shifts: [Shift { start: 0, end: 480 }] }

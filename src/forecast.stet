@@ -16,7 +16,7 @@ pub type Forecast { pub readonly readings: List<Reading>, pub readonly max_step:
 pub data RepeatedReading { at: Minute }
 
 // The readings may come in any order, but two for the same time could disagree, and are refused.
-pub fn Forecast.new(readings: [Reading], max_step: Minutes) -> Forecast {
+pub fn Forecast.new(readings: [Reading], max_step: Minutes) -> Forecast fails RepeatedReading {
   claim succeeds == readings.all_distinct(reading => reading.at)
   claim if succeeds {
     is_permutation(result.readings, readings) and result.max_step == max_step

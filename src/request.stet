@@ -29,12 +29,8 @@ pub type RequestError =
   | unknown_turbine(job: Text, turbine: Text)
 
 // A crew that's listed twice is refused, since it could then be sent to two places at once.
-pub fn Request.new(
-  take forecast: Forecast,
-  take site: Site,
-  crews: [Crew],
-  jobs: [Job],
-) -> Request {
+pub fn Request.new(take forecast: Forecast, take site: Site, crews: [Crew], jobs: [Job]) -> Request
+    fails RequestError {
   claim succeeds == is_consistent(old site, crews, jobs)
   claim if succeeds {
     identical(result.forecast, old forecast)

@@ -27,7 +27,8 @@ spec fn are_consistent(routes: [Route], places: [Text]) -> Bool {
 
 // `places` lists every turbine and base, so that a misspelled name is refused, and doesn't get
 // `usual_minutes`, which is the travel time between any two places that have no route.
-pub fn Site.new(places: [Text], usual_minutes: Minutes, routes: [Route] = []) -> Site {
+pub fn Site.new(places: [Text], usual_minutes: Minutes, routes: [Route] = []) -> Site
+    fails SiteError {
   claim succeeds == are_consistent(routes, places)
   claim if succeeds {
     every place: Text { result.has(place) == places.has(place) }

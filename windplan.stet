@@ -1,0 +1,50 @@
+// Fits wind turbine jobs and crews into a forecast's calm spells. This is all that another program
+// can import. Each type is described where it's declared, in src/.
+
+pub module
+
+import ./src/crews
+import ./src/forecast
+import ./src/jobs
+import ./src/planner
+import ./src/reasons
+import ./src/request
+import ./src/rules
+import ./src/site
+import ./src/timeline
+
+// Returns an outcome for each of the request's jobs, in the same order.
+pub fn plan(asked: Request) -> List<Outcome> { planner.plan(asked) }
+
+// What goes into a request.
+pub type Request = request.Request
+pub type Forecast = forecast.Forecast
+pub type Reading = forecast.Reading
+pub type Speed = forecast.Speed
+pub type Site = site.Site
+pub type Route = site.Route
+pub type Crew = crews.Crew
+pub type Shift = crews.Shift
+pub type Job = jobs.Job
+pub type Priority = jobs.Priority
+pub type Stage = jobs.Stage
+pub type StageMinutes = jobs.StageMinutes
+
+// Why one can't be built.
+pub type RepeatedReading = forecast.RepeatedReading
+pub type SiteError = site.SiteError
+pub type RequestError = request.RequestError
+
+// What a plan holds.
+pub type Outcome = planner.Outcome
+pub type Visit = planner.Visit
+pub type Reason = reasons.Reason
+pub type NearMiss = reasons.NearMiss
+pub type Hazard = forecast.Hazard
+pub type Booking = rules.Booking
+
+// Time, and sets of minutes such as a forecast's windows.
+pub type Minute = timeline.Minute
+pub type Minutes = timeline.Minutes
+pub type Span = timeline.Span
+pub type Times = timeline.Times
