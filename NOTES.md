@@ -13,6 +13,11 @@
 - **May an urgent job be put off, so that a less urgent one fits?** The spec leaves it to us, and we
   never do it, even by a minute. Allowing it would book about 1% more jobs on random farms, but
   could delay an urgent one by days.
+- **Does a crew need the direct route's time between visits in different shifts?** We require it,
+  though the crew goes back to its base in between. So a route that's given a huge time, to mean
+  "no way across", keeps a crew from visiting both turbines, even on different days.
+- **Should a leap second, or a fraction under a nanosecond, be refused?** Other seconds are. We read
+  23:59:60 UTC on June 30 or December 31 as the midnight after it, and drop such a fraction.
 
 ## Rules that must always hold
 1. Nobody climbs, works or descends in wind that is at or over that stage's limit, so a crew that
@@ -32,7 +37,7 @@
   split, and a crew comes down between two jobs on one turbine.
 - Any two of a crew's visits have the direct route's time between them, even if going by way of
   another place is quicker. The wind doesn't limit travel.
-- Names of places and skills have to match exactly, including case.
+- Names have to match exactly, including case and spaces. So "Alpha" and "Alpha " are two crews.
 - A request is refused if it has an unknown or repeated field, or a negative wind.
 - A reading with no `wind` field counts as one whose wind isn't known.
 - Unless another choice fits more, equal jobs go in the order listed, and of the crews that could

@@ -23,10 +23,12 @@ Left out:
 - Blade survey (priority 4): Every opening clashes with work that is at least as urgent. The first, with Bravo at 2027-03-01 08:35, clashes with: Converter fault, Blade repair.
 ```
 
-"Window closes" is the time until which the wind stays under the descent's limit. Add `--json` for
-the same plan as JSON. With no file, it reads standard input. It exits with 0 for any plan, even one
-that leaves jobs out, 1 for a bad request, 2 for a bad option or a file that can't be read, and 3 if
-output was lost.
+"Window closes" is the time until which the wind stays under the descent's limit, once the descent
+has begun. It doesn't say that the crew could come down earlier, or work for longer.
+
+Add `--json` for the same plan as JSON. With no file, it reads standard input. It exits with 0 for
+any plan, even one that leaves jobs out, 1 for a bad request, 2 for a bad option or a file that
+can't be read, and 3 if output was lost.
 
 A request is JSON, like [demo/farm.json](demo/farm.json). Times are RFC 3339 on a whole minute, with
 any offset. Use one unit and one measure for all winds and limits, such as hub-height gusts in m/s.
@@ -76,14 +78,14 @@ expect outcomes[0] is :booked(visit) and visit.climb_at == 15 and visit.down_at 
   `crowded_out`.
 
 On a two-week forecast, 300 jobs and 10 crews take about 0.1 s, and 2,000 jobs and 50 crews about
-3 s. The time grows with the square of the number of jobs.
+3 s. The time grows with the square of the number of jobs, and is longer if many share one tower.
 
 ## What's proved, and what's tested
 These are proved of every plan that `plan` returns:
 - Each stage of a visit gets its full time, in wind under its limit. No stage meets a gap, a missing
   reading, or a time outside the forecast.
-- A visit's window closes just when the forecast stops showing wind under the descent's limit, and
-  the crew is down by then.
+- A visit's window closes just when the forecast stops showing wind under the descent's limit,
+  counting from the start of the descent, and the crew is down by then.
 - A crew's visits never overlap, and have at least the site's travel time between them. Visits to
   one tower never overlap.
 - A crew has the skills for each of its jobs, and a shift that holds the job and both trips.

@@ -15,3 +15,8 @@ test "a time needs an offset, a whole minute and a year that can be printed" {
   )
   expect Stamp.read(text) is none
 }
+
+test "a leap second, or a fraction under a nanosecond, counts as a whole minute" {
+  text = each("1972-06-30T23:59:60Z", "1972-07-01T00:00:00.0000000001Z")
+  expect Stamp.read(text) == Stamp { minute: 912 * 1440 }
+}
