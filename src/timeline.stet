@@ -64,6 +64,15 @@ pub fn Times.first(self) -> Int? {
   @spans.first()?.start
 }
 
+pub fn Times.last(self) -> Int? {
+  claim if result is some(last) { @has(last) }
+  claim every minute: Int {
+    if @has(minute) { result is some(last) and minute <= last }
+  }
+
+  (try @spans.last()).end - 1
+}
+
 // Returns the minutes that are in both sets.
 pub fn Times.intersection(self, other: Times) -> Times {
   claim every minute: Int { result.has(minute) == (@has(minute) and other.has(minute)) }

@@ -1,0 +1,135 @@
+// How a visit that has begun stands, by the latest forecast.
+import ./forecast { Forecast, Speed, calm_is_harmless }
+import ./jobs { Job }
+import ./timeline { Span, Times }
+
+// A visit gets the first of these that applies.
+pub type Status =
+  | past
+  | under_way
+  | recalled(descend_by: Int)  // The crew has to stop early, and start down by this minute.
+  | in_danger
+
+// What each status says about a visit. That includes that no status above it applies.
+pub spec fn is_true_status(
+  status: Status,
+  job: Job,
+  forecast: Forecast,
+  climb_at: Int,
+  now: Int,
+) -> Bool {
+  if climb_at + job.minutes() <= now { return status is :past }
+  if can_finish(job, forecast, climb_at, now) { return status is :under_way }
+  match status {
+    :recalled(latest) => can_stop_at(job, forecast, climb_at, now, latest) and every stop: Int {
+      if can_stop_at(job, forecast, climb_at, now, stop) { stop <= latest }
+    }
+    :in_danger => every stop: Int { not can_stop_at(job, forecast, climb_at, now, stop) }
+    else => false
+  }
+}
+
+spec fn can_finish(job: Job, forecast: Forecast, climb_at: Int, now: Int) -> Bool {
+  descend_at = climb_at + job.climb.minutes + job.work.minutes
+  can_stay_until(job, forecast, climb_at, now, descend_at)
+    and forecast.stays_calm(max(now, descend_at), climb_at + job.minutes(), job.descent.wind_limit)
+}
+
+spec fn can_stop_at(job: Job, forecast: Forecast, climb_at: Int, now: Int, stop: Int) -> Bool {
+  now <= stop <= climb_at + job.climb.minutes + job.work.minutes
+    and can_stay_until(job, forecast, climb_at, now, stop)
+    and forecast.stays_calm(stop, stop + job.descent.minutes, job.descent.wind_limit)
+}
+
+// What's left of the climb and the work is calm, up to `stop`.
+spec fn can_stay_until(job: Job, forecast: Forecast, climb_at: Int, now: Int, stop: Int) -> Bool {
+  work_at = climb_at + job.climb.minutes
+  forecast.stays_calm(now, min(work_at, stop), job.climb.wind_limit)
+    and forecast.stays_calm(max(now, work_at), stop, job.work.wind_limit)
+}
+
+// A crew that does as its status says meets no harmful weather from now until it's on the ground.
+pub spec fn is_borne_out(
+  status: Status,
+  job: Job,
+  forecast: Forecast,
+  climb_at: Int,
+  now: Int,
+) -> Bool {
+  work_at = climb_at + job.climb.minutes
+  planned = work_at + job.work.minutes
+  if status is :in_danger { return true }
+  if status is :past { return planned + job.descent.minutes <= now }
+  if status is :recalled(by) and not (now <= by < planned) { return false }
+  descend_at = if status is :recalled(by) { by } else { planned }
+  is_harmless_from(forecast, now, climb_at, min(work_at, descend_at), job.climb.wind_limit)
+    and is_harmless_from(forecast, now, work_at, descend_at, job.work.wind_limit)
+    and is_harmless_from(
+      forecast,
+      now,
+      descend_at,
+      descend_at + job.descent.minutes,
+      job.descent.wind_limit,
+    )
+}
+
+spec fn is_harmless_from(forecast: Forecast, now: Int, start: Int, end: Int, limit: Speed) -> Bool {
+  end <= max(now, start) or forecast.is_harmless(max(now, start), end, limit)
+}
+
+pub proof fn status_is_borne_out(
+  status: Status,
+  job: Job,
+  forecast: Forecast,
+  climb_at: Int,
+  now: Int,
+) {
+  require climb_at < now, is_true_status(status, job, forecast, climb_at, now)
+  claim is_borne_out(status, job, forecast, climb_at, now)
+
+  if status is :past | :in_danger { return }
+  work_at = climb_at + job.climb.minutes
+  descend_at = if status is :recalled(by) { by } else { work_at + job.work.minutes }
+  down_at = descend_at + job.descent.minutes
+  rest_is_harmless(forecast, now, climb_at, min(work_at, descend_at), job.climb.wind_limit)
+  rest_is_harmless(forecast, now, work_at, descend_at, job.work.wind_limit)
+  rest_is_harmless(forecast, now, descend_at, down_at, job.descent.wind_limit)
+}
+
+proof fn rest_is_harmless(forecast: Forecast, now: Int, start: Int, end: Int, limit: Speed) {
+  require forecast.stays_calm(max(now, start), end, limit)
+  claim is_harmless_from(forecast, now, start, end, limit)
+
+  if max(now, start) < end { calm_is_harmless(forecast, max(now, start), end, limit) }
+}
+
+// The weather before `now` makes no difference, since the crew has already been through it.
+pub fn status_of(job: Job, forecast: Forecast, climb_at: Int, now: Int) -> Status {
+  claim is_true_status(result, job, forecast, climb_at, now)
+
+  down_at = climb_at + job.minutes()
+  descend_at = down_at - job.descent.minutes
+  if down_at <= now { return :past }
+  if descend_at < now {
+    closes = forecast.calm_until(now, job.descent.wind_limit)
+    return if down_at <= closes { :under_way } else { :in_danger }
+  }
+
+  stops = Times.of([Span { start: now, end: latest_stay(job, forecast, climb_at, now) + 1 }])
+  latest = stops.intersection(job.descent.calm_starts(forecast, 0)).last() else return :in_danger
+  if latest == descend_at { :under_way } else { :recalled(latest) }
+}
+
+// Returns when the work ends, or the wind stops the climb or the work, whichever is first.
+fn latest_stay(job: Job, forecast: Forecast, climb_at: Int, now: Int) -> Int {
+  claim every stop: Int {
+    (stop <= result)
+      == (stop <= climb_at + job.climb.minutes + job.work.minutes
+        and can_stay_until(job, forecast, climb_at, now, stop))
+  }
+
+  work_at = climb_at + job.climb.minutes
+  climb_closes = forecast.calm_until(now, job.climb.wind_limit)
+  if climb_closes < work_at { return climb_closes }
+  min(forecast.calm_until(max(now, work_at), job.work.wind_limit), work_at + job.work.minutes)
+}
