@@ -7,9 +7,9 @@ import ./src/crews
 import ./src/forecast
 import ./src/jobs
 import ./src/planner
+import ./src/progress
 import ./src/reasons
 import ./src/request
-import ./src/rules
 import ./src/site
 import ./src/timeline
 
@@ -29,19 +29,23 @@ pub type Job = jobs.Job
 pub type Priority = jobs.Priority
 pub type Stage = jobs.Stage
 pub type StageMinutes = jobs.StageMinutes
+pub type Promise = request.Promise
 
 // Why one can't be built.
 pub type RepeatedReading = forecast.RepeatedReading
 pub type SiteError = site.SiteError
 pub type RequestError = request.RequestError
+pub type PromiseError = request.PromiseError
 
 // What a plan holds.
 pub type Outcome = planner.Outcome
 pub type Visit = planner.Visit
+pub type Begun = request.Begun
+pub type Status = progress.Status
 pub type Reason = reasons.Reason
 pub type NearMiss = reasons.NearMiss
 pub type Hazard = forecast.Hazard
-pub type Booking = rules.Booking
+pub type Booking = request.Booking
 
 // Time, and sets of minutes such as a forecast's windows.
 pub type Minute = timeline.Minute

@@ -1,6 +1,6 @@
 // Books jobs one at a time, the most urgent first, each as early as it can go.
-import ./request { Request }
-import ./rules { Booking, agree_through, clash, is_fair_through, is_sound, is_workable }
+import ./request { Booking, Request }
+import ./rules { agree_through, clash, is_fair_through, is_sound, is_workable }
 import ./timeline { Span, Times, covers }
 
 // When each crew could start each job, if there were no other jobs.

@@ -3,8 +3,8 @@ import ./booking { Openings }
 import ./forecast { Forecast, calm_is_harmless }
 import ./jobs { Job }
 import ./reasons { Reason, explain, is_true }
-import ./request { Request }
-import ./rules { Booking, is_served_fairly, is_sound, settles_ties_well }
+import ./request { Booking, Request }
+import ./rules { is_served_fairly, is_sound, settles_ties_well }
 import ./search { best_bookings }
 
 pub type Outcome = booked(Visit) | left_out(Reason)

@@ -2,8 +2,8 @@
 import ./booking { Openings, clashing_starts }
 import ./forecast { Forecast, Hazard }
 import ./jobs { Job }
-import ./request { Request }
-import ./rules { Booking, clash, is_served_fairly, is_workable }
+import ./request { Booking, Request }
+import ./rules { clash, is_served_fairly, is_workable }
 
 // A job gets the first of these that applies.
 pub type Reason =

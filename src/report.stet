@@ -7,8 +7,7 @@ import ./forecast { Hazard }
 import ./jobs { Job }
 import ./planner { Outcome }
 import ./reasons { NearMiss, Reason }
-import ./request { Request }
-import ./rules { Booking }
+import ./request { Booking, Request }
 import ./stamps { Stamp }
 import ./timeline { Minute }
 

@@ -2,7 +2,15 @@
 import ./crews { Crew }
 import ./forecast { Forecast }
 import ./jobs { Job }
+import ./progress { Status, is_true_status, status_of }
 import ./site { Site }
+import ./timeline { Minute }
+
+// `crew` is a position in the request's crews, and `start` is the minute when the climb begins.
+pub data Booking { crew: Size, start: Int }
+
+// A promised visit that climbed before now. It's taken to be running as promised.
+pub data Begun { crew: Size, climb_at: Minute, status: Status }
 
 // A plan names each job and crew by its position in these lists.
 pub type Request {
@@ -10,8 +18,29 @@ pub type Request {
   pub readonly site: Site,
   pub readonly crews: List<Crew>,
   pub readonly jobs: List<Job>,
+  pub readonly now: Minute?,
+  pub readonly begun: List<Begun?>,       // This and `promised` have an item for each job.
+  pub readonly promised: List<Booking?>,  // The promises that haven't begun.
 }
   claim is_consistent(@site, @crews, @jobs)
+  claim @begun.size == @jobs.size and @promised.size == @jobs.size
+  claim every job in 0..@jobs.size {
+    if @begun[job] is some(visit) {
+      visit.crew < @crews.size
+        and @now is some(now)
+        and visit.climb_at < now
+        and is_true_status(visit.status, @jobs[job], @forecast, visit.climb_at, now)
+    }
+  }
+
+  claim every job in 0..@jobs.size {
+    if @promised[job] is some(promise) {
+      promise.crew < @crews.size
+        and @begun[job] is none
+        and @now is some(now)
+        and now <= promise.start
+    }
+  }
 
 // No crew or job is listed twice, so a rule about positions is also one about names. And every trip
 // is between places that the site knows.
@@ -37,6 +66,7 @@ pub fn Request.new(take forecast: Forecast, take site: Site, crews: [Crew], jobs
       and identical(result.site, old site)
       and identical(result.crews[..], crews)
       and identical(result.jobs[..], jobs)
+      and result.now is none
   }
 
   var crew_names = Set<Text>(), job_names = Set<Text>()
@@ -62,5 +92,91 @@ pub fn Request.new(take forecast: Forecast, take site: Site, crews: [Crew], jobs
     job_names.add(job.name)
   }
 
-  Request { forecast, site, crews, jobs }
+  begun = List<Begun?>.filled(jobs.size, none)
+  promised = List<Booking?>.filled(jobs.size, none)
+  Request { forecast, site, crews, jobs, now: none, begun, promised }
+}
+
+// A visit that an earlier plan gave to a crew. It goes by names, since the lists may have changed.
+pub data Promise { job: Text, crew: Text, climb_at: Minute }
+
+pub type PromiseError =
+  | unknown_job(Text)
+  | unknown_crew(job: Text, crew: Text)
+  | repeated_promise(job: Text)
+
+// Returns the request to be replanned at `now`. The promises replace any that it had.
+pub fn Request.as_of(take self, now: Minute, promises: [Promise]) -> Request fails PromiseError {
+  claim succeeds == (old self).can_promise(promises)
+  claim if succeeds {
+    identical(result.forecast, old @forecast)
+      and identical(result.site, old @site)
+      and identical(result.crews, old @crews)
+      and identical(result.jobs, old @jobs)
+      and result.now == now
+  }
+
+  // Each job has the promise that names it, or none.
+  claim if succeeds {
+    every job in 0..result.jobs.size { (old self).is_promised(promises, job, result.row(job)) }
+  }
+
+  rows = @rows_by_job(promises)
+  begun = List<Begun?>.filled_by(rows.size, job => {
+    row = try rows[job]
+    if row.start >= now { return none }
+    status = status_of(@jobs[job], @forecast, row.start, now)
+    Begun { crew: row.crew, climb_at: row.start, status }
+  })
+
+  promised =
+    List<Booking?>.filled_by(rows.size, job => if begun[job] is none { rows[job] } else { none })
+  Request { ..self, now, begun, promised }
+}
+
+// The job's promise, whether or not it has begun.
+spec fn Request.row(self, job: Int) -> Booking? {
+  if not (0 <= job < @jobs.size) { return none }
+  visit = @begun[job] else return @promised[job]
+  Booking { crew: visit.crew, start: visit.climb_at }
+}
+
+spec fn Request.can_promise(self, promises: [Promise]) -> Bool {
+  promises.all_distinct(promise => promise.job) and every promise in promises {
+    (any job in @jobs { job.name == promise.job })
+      and any crew in @crews { crew.name == promise.crew }
+  }
+}
+
+spec fn Request.is_promised(self, promises: [Promise], job: Int, row: Booking?) -> Bool {
+  if not (0 <= job < @jobs.size) { return false }
+  booking = row else return every promise in promises { promise.job != @jobs[job].name }
+  booking.crew < @crews.size and any promise in promises {
+    promise.job == @jobs[job].name
+      and promise.crew == @crews[booking.crew].name
+      and promise.climb_at == booking.start
+  }
+}
+
+fn Request.rows_by_job(self, promises: [Promise]) -> List<Booking?> fails PromiseError {
+  claim succeeds == @can_promise(promises)
+  claim if succeeds {
+    result.size == @jobs.size
+      and every job in 0..result.size { @is_promised(promises, job, result[job]) }
+  }
+
+  var rows = List<Booking?>.filled(@jobs.size, none)
+  for done, promise in promises {
+    invariant rows.size == @jobs.size and @can_promise(promises[..done])
+    invariant every job in 0..rows.size { @is_promised(promises[..done], job, rows[job]) }
+
+    job = @jobs.find_where(each => each.name == promise.job)
+      else fail PromiseError.unknown_job(promise.job)
+    crew = @crews.find_where(each => each.name == promise.crew)
+      else fail PromiseError.unknown_crew(promise.job, promise.crew)
+    if rows[job] is not none { fail PromiseError.repeated_promise(promise.job) }
+    rows[job] = Booking { crew, start: promise.climb_at }
+  }
+
+  rows
 }

@@ -1,8 +1,5 @@
 // What a schedule has to satisfy. These are definitions for claims, and none of them runs.
-import ./request { Request }
-
-// `crew` is a position in the request's crews, and `start` is the minute when the climb begins.
-pub data Booking { crew: Size, start: Int }
+import ./request { Booking, Request }
 
 // The job could have this booking, if there were no other jobs.
 pub spec fn is_workable(request: Request, job: Int, booking: Booking) -> Bool {

@@ -2,7 +2,7 @@
 import ./crews { Crew, Shift }
 import ./forecast { Forecast, Reading, Speed }
 import ./jobs { Job, Priority, Stage, StageMinutes }
-import ./request { Request }
+import ./request { Promise, Request }
 import ./site { Site }
 import ./timeline { Minute }
 
@@ -40,6 +40,8 @@ pub fn sample_crew(name: Str, skills: [Text] = [], shift_end: Minute = 720) -> C
 pub fn calm_request(hours: Size, crews: [Crew], jobs: [Job]) -> Request {
   Request.new(hourly(List<Speed?>.filled(hours + 1, 5.0)), sample_site(), crews, jobs)
 }
+
+pub fn promise(job: Str, crew: Str, climb_at: Minute) -> Promise { Promise { job, crew, climb_at } }
 
 // A request that uses every field. Its times are in the first hours of 1970, to keep minutes small.
 pub const sample_json = """

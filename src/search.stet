@@ -3,9 +3,9 @@
 // schedule comes from `rebook`, so nothing here can break a rule.
 import ./booking { Openings, Preferences }
 import ./jobs { Priority }
-import ./request { Request }
+import ./request { Booking, Request }
 import ./rules {
-  Booking, agree_through, improves, is_fair_through, is_served_fairly, is_sound, is_usual, left_out,
+  agree_through, improves, is_fair_through, is_served_fairly, is_sound, is_usual, left_out,
   settles_ties_well,
 }
 
