@@ -1,6 +1,6 @@
 // Books jobs one at a time, the most urgent first, each as early as it can go.
 import ./request { Booking, Request }
-import ./rules { agree_through, clash, is_fair_through, is_sound, is_workable }
+import ./rules { agree_through, clash, is_fair_through, is_opening, is_sound }
 import ./timeline { Span, Times, covers }
 
 // When each crew could start each job, if there were no other jobs.
@@ -10,7 +10,7 @@ pub type Openings { pub readonly request: read Request, pub readonly starts: Lis
 
 spec fn are_openings(request: Request, job: Int, by_crew: [Times]) -> Bool {
   by_crew.size == request.crews.size and every booking: Booking {
-    is_workable(request, job, booking)
+    is_opening(request, job, booking)
       == (booking.crew < by_crew.size and by_crew[booking.crew].has(booking.start))
   }
 }
@@ -18,16 +18,35 @@ spec fn are_openings(request: Request, job: Int, by_crew: [Times]) -> Bool {
 pub fn Openings.new(request: Request) -> Openings {
   claim identical(result.request, request)
 
-  Openings { request, starts: List.filled_by(request.jobs.size, job => openings_of(request, job)) }
+  origins = List.filled_by(
+    request.crews.size,
+    crew => request.crews[crew].shifts.map(shift => request.origin(crew, shift)),
+  )
+  starts = List.filled_by(request.jobs.size, job => openings_of(request, origins, job))
+  Openings { request, starts }
 }
 
-fn openings_of(request: Request, job: Size) -> List<Times> {
-  require job < request.jobs.size
-  claim are_openings(request, job, result)
+fn openings_of(request: Request, origins: [List<Text>], index: Size) -> List<Times> {
+  require index < request.jobs.size
+  proved require origins.size == request.crews.size and every crew in 0..origins.size {
+    shifts = request.crews[crew].shifts
+    origins[crew].size == shifts.size
+      and every i in 0..shifts.size { origins[crew][i] == request.origin(crew, shifts[i]) }
+  }
 
-  safe = request.jobs[job].safe_starts(request.forecast)
-  request.crews.map(
-    crew => safe.intersection(crew.possible_starts(request.site, request.jobs[job]))
+  claim are_openings(request, index, result)
+
+  if request.begun[index] is not none { return request.crews.map(_ => Times.of([])) }
+  job = request.jobs[index]
+  safe = job.safe_starts(request.forecast)
+  now = request.now else return request.crews.map(
+    crew => safe.intersection(crew.possible_starts(request.site, job))
+  )
+  List.filled_by(
+    request.crews.size,
+    crew => safe.intersection(
+      request.crews[crew].starts_from(now, origins[crew], request.site, job)
+    ),
   )
 }
 
@@ -47,7 +66,7 @@ pub spec fn Preferences.are_followed(
   job: Int,
 ) -> Bool {
   0 <= job < bookings.size and every better: Booking {
-    if is_workable(request, job, better) and is_preferred(@crew_costs, better, bookings[job]) {
+    if is_opening(request, job, better) and is_preferred(@crew_costs, better, bookings[job]) {
       any rival in 0..bookings.size {
         goes_before(request, @job_boosts, rival, job)
           and bookings[rival] is some(theirs)
@@ -139,11 +158,11 @@ fn turn_order(request: Request, kept: Int, through: Int, boosts: [Int]) -> List<
 fn Openings.earliest_booking(self, bookings: [Booking?], job: Size, crew_costs: [Int]) -> Booking? {
   require job < bookings.size, bookings.size == @request.jobs.size
   claim if result is some(found) {
-    is_workable(@request, job, found) and not is_blocked(@request, bookings, job, found)
+    is_opening(@request, job, found) and not is_blocked(@request, bookings, job, found)
   }
 
   claim every other: Booking {
-    if is_workable(@request, job, other) and is_preferred(crew_costs, other, result) {
+    if is_opening(@request, job, other) and is_preferred(crew_costs, other, result) {
       is_blocked(@request, bookings, job, other)
     }
   }
@@ -154,7 +173,7 @@ fn Openings.earliest_booking(self, bookings: [Booking?], job: Size, crew_costs: 
     invariant if best is some(held) { held.crew < crew }
     invariant every other: Booking {
       if other.crew < crew
-          and is_workable(@request, job, other)
+          and is_opening(@request, job, other)
           and is_preferred(crew_costs, other, best) {
         is_blocked(@request, bookings, job, other)
       }

@@ -16,10 +16,12 @@ pub fn Crew.is_qualified(self, job: Job) -> Bool {
 
 // The crew has the skills, and one shift has time for the trip out, the job and the trip back.
 pub spec fn Crew.can_start(self, site: Site, job: Job, start: Int) -> Bool {
-  @is_qualified(job) and any shift in @shifts {
-    shift.start + site.travel(@base, job.turbine) <= start
-      and start + job.minutes() + site.travel(job.turbine, @base) <= shift.end
-  }
+  @is_qualified(job) and any shift in @shifts { @has_time(shift, site, job, start) }
+}
+
+pub spec fn Crew.has_time(self, shift: Shift, site: Site, job: Job, start: Int) -> Bool {
+  shift.start + site.travel(@base, job.turbine) <= start
+    and start + job.minutes() + site.travel(job.turbine, @base) <= shift.end
 }
 
 // Returns the times at which the crew could start the job, if it had no others.
@@ -30,4 +32,25 @@ pub fn Crew.possible_starts(self, site: Site, job: Job) -> Times {
   before = site.travel(@base, job.turbine)
   after = job.minutes() + site.travel(job.turbine, @base)
   Times.of(@shifts.map(shift => Span { start: shift.start + before, end: shift.end - after + 1 }))
+}
+
+// The same, for a crew that sets out no sooner than `now`. `origins` says from where, in each
+// shift.
+pub fn Crew.starts_from(self, now: Int, origins: [Text], site: Site, job: Job) -> Times {
+  require origins.size == @shifts.size
+  claim every start: Int {
+    result.has(start)
+      == (@is_qualified(job) and any i in 0..@shifts.size {
+        @has_time(@shifts[i], site, job, start)
+          and now + site.travel(origins[i], job.turbine) <= start
+      })
+  }
+
+  if not @is_qualified(job) { return Times.of([]) }
+  before = site.travel(@base, job.turbine)
+  after = job.minutes() + site.travel(job.turbine, @base)
+  Times.of(List.filled_by(@shifts.size, i => Span {
+    start: max(@shifts[i].start + before, now + site.travel(origins[i], job.turbine)),
+    end: @shifts[i].end - after + 1,
+  }))
 }

@@ -16,6 +16,17 @@ test "a job can't run from one shift into the next" {
   expect starts(Crew { ..sample_crew("Ada"), shifts }, sample_job("oil")) == [(10, 70), (210, 270)]
 }
 
+test "a crew that sets out late has to come from where it is, and still fit its shift" {
+  crew = Crew {
+    ..sample_crew("Ada"),
+    shifts: [Shift { start: 0, end: 200 }, Shift { start: 200, end: 400 }],
+  }
+
+  spans =
+    crew.starts_from(50, [each<Text>("quay", "T2"), "T1"], sample_site(), sample_job("oil")).spans
+  expect spans == [Span { start: 60, end: 71 }, Span { start: 210, end: 271 }]
+}
+
 test "a crew needs every skill that the job names" {
   job = Job { ..sample_job("blade"), skills: ["rope", "resin"] }
   expect sample_crew("Ada", ["resin", "wiring", "rope"]).is_qualified(job)

@@ -242,6 +242,7 @@ fn summary(outcome: Outcome) -> (Text, Int?) {
     :left_out(:no_time_to_descend(_)) => ("descent", none)
     :left_out(:no_window_for_climb) => ("climb", none)
     :left_out(:no_window_for_work) => ("work", none)
+    :begun(_) => ("begun", none)
   }
 }
 

@@ -2,12 +2,13 @@
 import ./booking { Openings }
 import ./forecast { Forecast, calm_is_harmless }
 import ./jobs { Job }
+import ./progress { is_borne_out, is_true_status, status_is_borne_out }
 import ./reasons { Reason, explain, is_true }
-import ./request { Booking, Request }
+import ./request { Begun, Booking, Request }
 import ./rules { is_served_fairly, is_sound, settles_ties_well }
 import ./search { best_bookings }
 
-pub type Outcome = booked(Visit) | left_out(Reason)
+pub type Outcome = booked(Visit) | left_out(Reason) | begun(Begun)
 
 // One trip up a tower. Its times are minutes, as in the request.
 pub data Visit {
@@ -32,6 +33,9 @@ pub fn plan(request: Request) -> List<Outcome> {
   claim every job in 0..result.size {
     if result[job] is :booked(visit) { has_true_close(request.jobs[job], request.forecast, visit) }
   }
+
+  // A job has begun just if the request says so, and the forecast bears out its status.
+  claim every job in 0..result.size { has_true_progress(request, job, result[job]) }
 
   // The harms that must never happen, in terms of the times that a crew is given.
   claim every job in 0..result.size {
@@ -78,6 +82,15 @@ spec fn booking_of(outcome: Outcome) -> Booking? {
   if outcome is :booked(visit) { Booking { crew: visit.crew, start: visit.climb_at } } else { none }
 }
 
+pub spec fn has_true_progress(request: Request, job: Int, outcome: Outcome) -> Bool {
+  if not (0 <= job < request.jobs.size) { return false }
+  :begun(visit) = outcome else return request.begun[job] is none
+  request.begun[job] == visit
+    and request.now is some(now)
+    and is_true_status(visit.status, request.jobs[job], request.forecast, visit.climb_at, now)
+    and is_borne_out(visit.status, request.jobs[job], request.forecast, visit.climb_at, now)
+}
+
 // The window closes at the first minute of the descent, or after it, that isn't calm.
 pub spec fn has_true_close(job: Job, forecast: Forecast, visit: Visit) -> Bool {
   forecast.stays_calm(visit.descend_at, visit.window_closes, job.descent.wind_limit)
@@ -113,10 +126,22 @@ fn outcome_of(openings: Openings, bookings: [Booking?], job: Size) -> Outcome {
     :booked(visit) => gets_down_safely(openings.request.jobs[job], openings.request.forecast, visit)
       and has_true_close(openings.request.jobs[job], openings.request.forecast, visit)
     :left_out(reason) => is_true(reason, openings.request, bookings, job)
+    :begun(_) => true
+  }
+
+  claim has_true_progress(openings.request, job, result)
+
+  request = openings.request
+  if request.begun[job] is some(visit) {
+    proof if request.now is some(now) {
+      status_is_borne_out(visit.status, request.jobs[job], request.forecast, visit.climb_at, now)
+    }
+
+    return :begun(visit)
   }
 
   booking = bookings[job] else return :left_out(explain(openings, bookings, job))
-  :booked(visit_of(openings.request.jobs[job], openings.request.forecast, booking))
+  :booked(visit_of(request.jobs[job], request.forecast, booking))
 }
 
 fn visit_of(job: Job, forecast: Forecast, booking: Booking) -> Visit {

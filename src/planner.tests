@@ -1,7 +1,7 @@
 import ./crews { Crew, Shift }
 import ./forecast { Reading }
 import ./jobs { Stage }
-import ./samples { calm_request, sample_crew, sample_job }
+import ./samples { calm_request, promise, sample_crew, sample_job }
 import ./site { Site }
 
 test "a plan gives each job its times or its reason" {
@@ -42,4 +42,21 @@ test "the largest times, lengths and priorities don't overflow" {
   expect outcomes[0] is :booked(visit) and visit.climb_at == first and visit.down_at == last
   expect outcomes[1] == :left_out(:no_window_for_climb)
   expect outcomes[2] == :left_out(:no_crew_on_shift(first))
+}
+
+test "a begun job isn't booked again, and the others set out no sooner than now" {
+  crews = [sample_crew("Ada"), sample_crew("Bo", ["rope"])]
+  jobs = [sample_job("oil"), Job { ..sample_job("blade", "T2"), skills: ["rope"] }]
+  outcomes = plan(calm_request(6, crews, jobs).as_of(50, [promise("oil", "Ada", 0)]))
+  expect outcomes[0] == :begun(Begun { crew: 0, climb_at: 0, status: :under_way })
+  expect outcomes[1] is :booked(visit) and visit.climb_at == 60
+}
+
+test "a reason only considers climbs from now on" {
+  request = calm_request(4, [sample_crew("Ada")], [sample_job("oil")])
+  expect plan(request.as_of(110, []))[0] is :booked(_)
+  expect plan(request.as_of(111, [])) == [:left_out(:no_crew_on_shift(111))]
+  expect plan(request.as_of(150, []))[0] is :left_out(:no_time_to_descend(miss))
+    and miss.start == 150
+  expect plan(request.as_of(151, [])) == [:left_out(:no_window_for_work)]
 }

@@ -6,13 +6,26 @@ import unicode
 import ./forecast { Hazard }
 import ./jobs { Job }
 import ./planner { Outcome }
+import ./progress { Status }
 import ./reasons { NearMiss, Reason }
 import ./request { Booking, Request }
 import ./stamps { Stamp }
 import ./timeline { Minute }
 
 // Visits are in order of crew and then time, and jobs that were left out in order of priority.
-pub data Report is Json { booked: List<Booked>, left_out: List<LeftOut> }
+pub data Report is Json { booked: List<Booked>, left_out: List<LeftOut>, begun: List<BegunRow>? }
+
+// The JSON only has `begun` if the request has a `now`. It's in the order that the jobs are listed.
+pub data BegunRow {
+  crew: Text,
+  job: Text,
+  turbine: Text,
+  climb_at: Stamp,
+  status: Text,
+  descend_by: Stamp?,
+}
+
+pub BegunRow is Json { writes_null = true }
 
 pub data Booked {
   crew: Text,
@@ -30,12 +43,12 @@ pub data LeftOut { job: Text, priority: Int, reason: Text, explanation: Text }
 // `outcomes` has to be the plan for this request.
 pub fn Report.new(request: Request, outcomes: [Outcome]) -> Report {
   require outcomes.size == request.jobs.size
-  claim result.booked.size + result.left_out.size == outcomes.size
+  claim result.booked.size + result.left_out.size + (result.begun?.size else 0) == outcomes.size
   claim every index in 0..outcomes.size {
     result.shows(request, request.jobs[index], outcomes[index])
   }
 
-  var report = Report { booked: [], left_out: [] }
+  var report = Report { booked: [], left_out: [], begun: none }, begun = List<BegunRow>()
   for index, job in request.jobs {
     match outcomes[index] {
       :booked(visit) => report.booked.push(Booked {
@@ -54,9 +67,18 @@ pub fn Report.new(request: Request, outcomes: [Outcome]) -> Report {
         reason: code_of(reason),
         explanation: explanation(request, job, reason),
       })
+      :begun(visit) => begun.push(BegunRow {
+        crew: request.crews[visit.crew].name,
+        job: job.name,
+        turbine: job.turbine,
+        climb_at: Stamp { minute: visit.climb_at },
+        status: status_code(visit.status),
+        descend_by: if visit.status is :recalled(by) { stamp(by) } else { none },
+      })
     }
   }
 
+  if request.now is not none or not begun.is_empty() { report.begun = begun }
   report.booked.sort_by(row => (row.crew[..], row.climb_at.minute))
   report.left_out.sort_by(row => row.priority)
   report
@@ -77,6 +99,17 @@ pub spec fn Report.shows(self, request: Request, job: Job, outcome: Outcome) -> 
     :left_out(reason) => any row in @left_out {
       row.job == job.name and row.priority == job.priority and row.reason == code_of(reason)
     }
+    :begun(visit) => @begun is some(rows) and any row in rows {
+      (row.job, row.turbine) == (job.name, job.turbine)
+        and request.crews.get(visit.crew)?.name == row.crew
+        and row.climb_at.minute == visit.climb_at
+        and row.status == status_code(visit.status)
+        and if visit.status is :recalled(by) {
+          row.descend_by?.minute == by
+        } else {
+          row.descend_by is none
+        }
+    }
   }
 }
 
@@ -91,6 +124,13 @@ table code_of(reason: Reason) -> Str {
   :no_time_to_descend(_) => "no_time_to_descend"
   :no_crew_on_shift(_)   => "no_crew_on_shift"
   :crowded_out(_, _)     => "crowded_out"
+}
+
+table status_code(status: Status) -> Str {
+  :past        => "past"
+  :under_way   => "under_way"
+  :recalled(_) => "recalled"
+  :in_danger   => "in_danger"
 }
 
 fn explanation(request: Request, job: Job, reason: Reason) -> Text {

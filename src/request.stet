@@ -1,5 +1,5 @@
 // All that a plan is made from, checked to be consistent.
-import ./crews { Crew }
+import ./crews { Crew, Shift }
 import ./forecast { Forecast }
 import ./jobs { Job }
 import ./progress { Status, is_true_status, status_of }
@@ -179,4 +179,44 @@ fn Request.rows_by_job(self, promises: [Promise]) -> List<Booking?> fails Promis
   }
 
   rows
+}
+
+// Returns where a crew sets out from after now: the turbine of its last begun visit that climbed in
+// this shift, or else its base.
+pub fn Request.origin(self, crew: Size, shift: Shift) -> Text {
+  require crew < @crews.size
+  claim if (any job in 0..@jobs.size { @climbed_in(job, crew, shift) is not none }) {
+    any last in 0..@jobs.size {
+      result == @jobs[last].turbine
+        and @climbed_in(last, crew, shift) is some(latest)
+        and every job in 0..@jobs.size {
+          if @climbed_in(job, crew, shift) is some(climb_at) { climb_at <= latest }
+        }
+    }
+  } else {
+    result == @crews[crew].base
+  }
+
+  var last: Size? = none, latest = (Int(shift.start), 0)
+  for job, row in @begun {
+    visit = row else continue
+    rank = (Int(visit.climb_at), @jobs[job].minutes())
+    if visit.crew == crew and latest <= rank and visit.climb_at < shift.end {
+      last = job
+      latest = rank
+    }
+  }
+
+  if last is some(job) { @jobs[job].turbine } else { @crews[crew].base }
+}
+
+// When this crew climbed for the job, if it has done so in this shift.
+spec fn Request.climbed_in(self, job: Int, crew: Int, shift: Shift) -> Int? {
+  if not (0 <= job < @jobs.size) { return none }
+  visit = try @begun[job]
+  if visit.crew == crew and shift.start <= visit.climb_at < shift.end {
+    visit.climb_at
+  } else {
+    none
+  }
 }

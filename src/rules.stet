@@ -9,6 +9,18 @@ pub spec fn is_workable(request: Request, job: Int, booking: Booking) -> Bool {
     and request.crews[booking.crew].can_start(request.site, request.jobs[job], booking.start)
 }
 
+// The job could be given this booking afresh, if there were no other jobs. It hasn't begun, and its
+// crew needn't set out before now.
+pub spec fn is_opening(request: Request, job: Int, booking: Booking) -> Bool {
+  if not is_workable(request, job, booking) { return false }
+  now = request.now else return true
+  (crew, turbine) = (request.crews[booking.crew], request.jobs[job].turbine)
+  request.begun[job] is none and any shift in crew.shifts {
+    crew.has_time(shift, request.site, request.jobs[job], booking.start)
+      and now + request.site.travel(request.origin(booking.crew, shift), turbine) <= booking.start
+  }
+}
+
 // Two bookings need the same crew or tower, and neither ends in time to travel to the other.
 pub spec fn clash(
   request: Request,
@@ -28,7 +40,7 @@ pub spec fn clash(
 pub spec fn is_sound(request: Request, bookings: [Booking?]) -> Bool {
   bookings.size == request.jobs.size
     and (every job in 0..bookings.size {
-      if bookings[job] is some(booking) { is_workable(request, job, booking) }
+      if bookings[job] is some(booking) { is_opening(request, job, booking) }
     })
     and every job in 0..bookings.size {
       every rival in 0..bookings.size {
@@ -43,7 +55,7 @@ pub spec fn is_sound(request: Request, bookings: [Booking?]) -> Bool {
 // another job that's at least as urgent.
 pub spec fn is_served_fairly(request: Request, bookings: [Booking?], job: Int) -> Bool {
   0 <= job < bookings.size and bookings.size == request.jobs.size and every better: Booking {
-    if is_workable(request, job, better) and is_improved_by(bookings[job], better) {
+    if is_opening(request, job, better) and is_improved_by(bookings[job], better) {
       any rival in 0..bookings.size {
         rival != job
           and request.jobs[rival].priority <= request.jobs[job].priority
@@ -78,8 +90,7 @@ pub spec fn settles_ties_well(request: Request, bookings: [Booking?]) -> Bool {
 pub spec fn is_usual(request: Request, bookings: [Booking?]) -> Bool {
   is_sound(request, bookings) and every job in 0..bookings.size {
     every better: Booking {
-      if is_workable(request, job, better)
-          and is_usually_preferred(request, better, bookings[job]) {
+      if is_opening(request, job, better) and is_usually_preferred(request, better, bookings[job]) {
         any rival in 0..bookings.size {
           (request.jobs[rival].priority, rival) < (request.jobs[job].priority, job)
             and bookings[rival] is some(theirs)

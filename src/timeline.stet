@@ -99,6 +99,18 @@ pub fn Times.intersection(self, other: Times) -> Times {
   Times { spans: common }
 }
 
+// Returns the minutes from `first` on, or all of them if it's none.
+pub fn Times.since(take self, first: Int?) -> Times {
+  claim every minute: Int {
+    result.has(minute) == ((old self).has(minute) and is_since(first, minute))
+  }
+
+  start = first else return self
+  Times.of(@spans.map(span => Span { start: max(span.start, start), end: span.end }))
+}
+
+pub spec fn is_since(first: Int?, minute: Int) -> Bool { (first else minute) <= minute }
+
 // Returns the first minute of this set that isn't in `blocked`.
 pub fn Times.first_outside(self, blocked: Times) -> Int? {
   claim if result is some(first) { @has(first) and not blocked.has(first) }
