@@ -1,7 +1,8 @@
 // Books jobs one at a time, the most urgent first, each as early as it can go.
+import ./clashes { clashing_starts, held_starts }
 import ./request { Booking, Request }
-import ./rules { agree_through, clash, is_fair_through, is_opening, is_sound }
-import ./timeline { Span, Times, covers }
+import ./rules { agree_through, clash, is_fair_through, is_free, is_held, is_opening, is_sound }
+import ./timeline { Minute, Span, Times, covers }
 
 // When each crew could start each job, if there were no other jobs.
 pub type Openings { pub readonly request: read Request, pub readonly starts: List<List<Times>> }
@@ -66,7 +67,7 @@ pub spec fn Preferences.are_followed(
   job: Int,
 ) -> Bool {
   0 <= job < bookings.size and every better: Booking {
-    if is_opening(request, job, better) and is_preferred(@crew_costs, better, bookings[job]) {
+    if is_free(request, job, better) and is_preferred(@crew_costs, better, bookings[job]) {
       any rival in 0..bookings.size {
         goes_before(request, @job_boosts, rival, job)
           and bookings[rival] is some(theirs)
@@ -192,17 +193,18 @@ fn Openings.earliest_booking(self, bookings: [Booking?], job: Size, crew_costs: 
 }
 
 spec fn is_blocked(request: Request, bookings: [Booking?], job: Int, booking: Booking) -> Bool {
-  any rival in 0..bookings.size {
+  is_held(request, job, booking) or any rival in 0..bookings.size {
     bookings[rival] is some(theirs) and clash(request, job, booking, rival, theirs)
   }
 }
 
-// Returns, for each crew, the starts at which it can't do the job because of the bookings so far.
+// Returns, for each crew, the starts at which it can't do the job because of the begun visits and
+// the bookings so far.
 fn blocked_starts(request: Request, bookings: [Booking?], job: Size) -> List<List<Span>> {
   require job < bookings.size, bookings.size == request.jobs.size
   claim result.size == request.crews.size
   claim every crew in 0..result.size {
-    every start: Int {
+    every start: Minute {
       covers(result[crew], start) == is_blocked(request, bookings, job, Booking { crew, start })
     }
   }
@@ -218,15 +220,15 @@ fn blocked_starts(request: Request, bookings: [Booking?], job: Size) -> List<Lis
     }
   }
 
-  blocked
-}
-
-// Returns the starts of a job that a rival's visit rules out, if the two share a crew or a tower.
-pub fn clashing_starts(request: Request, job: Size, rival: Size, rival_start: Int) -> Span {
-  a = request.jobs[job]
-  b = request.jobs[rival]
-  Span {
-    start: rival_start - request.site.travel(a.turbine, b.turbine) - a.minutes() + 1,
-    end: rival_start + b.minutes() + request.site.travel(b.turbine, a.turbine),
+  for rival, row in request.begun {
+    visit = row else continue
+    span = held_starts(request, job, rival, visit)
+    if request.jobs[rival].turbine == request.jobs[job].turbine {
+      for edit spans in blocked { spans.push(span) }
+    } else {
+      blocked[visit.crew].push(span)
+    }
   }
+
+  blocked
 }

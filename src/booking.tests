@@ -1,4 +1,6 @@
-import ./samples { calm_request, sample_crew, sample_job }
+import ./forecast { Speed }
+import ./samples { calm_request, hourly, promise, sample_crew, sample_job, sample_site }
+import ./site { Route, Site }
 
 // Returns each job's crew and start, as in "Ada 10", or "-" if it's left out.
 fn book(request: Request, job_boosts: [Int] = [0, 0, 0], crew_costs: [Int] = [0, 0]) -> List<Text> {
@@ -29,4 +31,32 @@ test "preferences settle ties between jobs and between crews" {
   request =
     calm_request(3, [sample_crew("Ada"), sample_crew("Bo")], [sample_job("a"), sample_job("b")])
   expect book(request, [0, 1], [1, 0]) == ["-", "Bo 10"]
+}
+
+test "a begun visit holds its crew and its tower against more urgent jobs" {
+  crews = [sample_crew("Ada"), sample_crew("Bo")]
+  jobs = [sample_job("begun", priority: 4), sample_job("a", "T2"), sample_job("b", "T3")]
+  begun = [promise("begun", "Ada", 0)]
+  expect book(calm_request(12, crews, jobs).as_of(50, begun)) == ["-", "Bo 60", "Ada 130"]
+  expect book(calm_request(12, crews, [jobs[0], sample_job("a")]).as_of(50, begun), [0, 0], [1, 0])
+    == ["-", "Bo 120"]
+}
+
+test "a crew that's just down still needs time to travel, even from outside its shift" {
+  jobs = [sample_job("begun"), sample_job("a", "T2")]
+  site = Site.new(["quay", "T1", "T2"], 10, [Route { from: "T1", to: "T2", minutes: 45 }])
+  request = Request.new(hourly(List<Speed?>.filled(9, 5.0)), site, [sample_crew("Ada")], jobs)
+  expect book(request.as_of(120, [promise("begun", "Ada", -5)])) == ["-", "Ada 160"]
+}
+
+// The storm from 120 to 240 comes in the middle of the long job, which is due down at 360.
+test "a recalled crew is held until it's due down, and one in danger for good, as is its tower" {
+  forecast = hourly(List<Speed?>.filled_by(13, hour => if hour == 3 { 20.0 } else { 5.0 }))
+  jobs = [sample_job("long", work: 300), sample_job("a", "T2"), sample_job("b")]
+  begun = [promise("long", "Ada", 0)]
+  alone = Request.new(forecast, sample_site(), [sample_crew("Ada")], jobs)
+  expect book(alone.as_of(90, begun)) == ["-", "Ada 370", "Ada 500"]
+  expect book(alone.as_of(91, begun)) == ["-", "-", "-"]
+  both = Request.new(forecast, sample_site(), [sample_crew("Ada"), sample_crew("Bo")], jobs)
+  expect book(both.as_of(91, begun)) == ["-", "Bo 240", "-"]
 }

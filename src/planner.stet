@@ -7,6 +7,7 @@ import ./reasons { Reason, explain, is_true }
 import ./request { Begun, Booking, Request }
 import ./rules { is_served_fairly, is_sound, settles_ties_well }
 import ./search { best_bookings }
+import ./timeline { is_since }
 
 pub type Outcome = booked(Visit) | left_out(Reason) | begun(Begun)
 
@@ -67,6 +68,23 @@ pub fn plan(request: Request) -> List<Outcome> {
 
   claim every job in 0..result.size {
     if result[job] is :booked(visit) { suits_its_crew(request, request.jobs[job], visit) }
+  }
+
+  claim every a in 0..result.size {
+    every b in 0..result.size {
+      if result[a] is :begun(first) and result[b] is :booked(second) {
+        (from, to) = (request.jobs[a].turbine, request.jobs[b].turbine)
+        if first.crew == second.crew or from == to {
+          first.status is not :in_danger
+            and second.climb_at - first.climb_at - request.jobs[a].minutes()
+              >= request.site.travel(from, to)
+        }
+      }
+    }
+  }
+
+  claim every job in 0..result.size {
+    if result[job] is :booked(visit) { is_since(request.now, visit.climb_at) }
   }
 
   openings = Openings.new(request)

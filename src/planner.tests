@@ -60,3 +60,9 @@ test "a reason only considers climbs from now on" {
     and miss.start == 150
   expect plan(request.as_of(151, [])) == [:left_out(:no_window_for_work)]
 }
+
+test "a job that a less urgent begun visit keeps out is told so" {
+  jobs = [sample_job("paint", priority: 4), sample_job("brake")]
+  request = calm_request(3, [sample_crew("Ada")], jobs).as_of(20, [promise("paint", "Ada", 10)])
+  expect plan(request)[1] == :left_out(:crowded_out(Booking { crew: 0, start: 20 }, [0]))
+}

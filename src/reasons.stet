@@ -1,9 +1,10 @@
 // Explains why a job was left out.
-import ./booking { Openings, clashing_starts }
+import ./booking { Openings }
+import ./clashes { is_obstacle, obstacles }
 import ./forecast { Forecast, Hazard }
 import ./jobs { Job }
 import ./request { Booking, Request }
-import ./rules { clash, is_opening, is_served_fairly }
+import ./rules { is_opening, is_served_fairly }
 import ./timeline { is_since }
 
 // A job gets the first of these that applies. If the request has a `now`, they only consider climbs
@@ -95,9 +96,9 @@ spec fn is_in_the_way(
 ) -> Bool {
   0 <= job < request.jobs.size
     and 0 <= rival < min(request.jobs.size, bookings.size)
-    and request.jobs[rival].priority <= request.jobs[job].priority
-    and bookings[rival] is some(theirs)
-    and clash(request, job, opening, rival, theirs)
+    and (request.begun[rival] is not none
+      or request.jobs[rival].priority <= request.jobs[job].priority)
+    and is_obstacle(request, bookings, job, opening, rival)
 }
 
 pub fn explain(openings: Openings, bookings: [Booking?], index: Size) -> Reason {
@@ -152,24 +153,16 @@ fn first_opening(openings: Openings, job: Size) -> Booking? {
   first
 }
 
-// Returns the booked jobs that are at least as urgent as this one, and clash with its opening.
+// Returns the jobs that have begun or are at least as urgent as this one, and clash with its
+// opening.
 fn rivals_for(request: Request, bookings: [Booking?], job: Size, opening: Booking) -> List<Size> {
   require job < bookings.size, bookings.size == request.jobs.size
   claim every rival: Size {
     result.has(rival) == is_in_the_way(request, bookings, job, opening, rival)
   }
 
-  var rivals = List<Size>()
-  for rival, booking in bookings {
-    theirs = booking else continue
-    if theirs.crew != opening.crew and request.jobs[rival].turbine != request.jobs[job].turbine {
-      continue
-    }
-
-    span = clashing_starts(request, job, rival, theirs.start)
-    is_as_urgent = request.jobs[rival].priority <= request.jobs[job].priority
-    if is_as_urgent and span.start <= opening.start < span.end { rivals.push(rival) }
-  }
-
-  rivals
+  obstacles(request, bookings, job, opening).filter(
+    rival => request.begun[rival] is not none
+      or request.jobs[rival].priority <= request.jobs[job].priority
+  )
 }

@@ -36,11 +36,32 @@ pub spec fn clash(
     and theirs.start + b.minutes() + request.site.travel(b.turbine, a.turbine) > booking.start
 }
 
-// In this and the next rule, `bookings` has an item for each job, which is none if it's left out.
+// A begun rival keeps its crew and its tower until it's due down, and the crew has had time to
+// travel. If it's in danger, it keeps them for good.
+pub spec fn is_held_by(request: Request, job: Int, booking: Booking, rival: Int) -> Bool {
+  if not (0 <= job < request.jobs.size and 0 <= rival < request.jobs.size) { return false }
+  visit = request.begun[rival] else return false
+  (a, b) = (request.jobs[job], request.jobs[rival])
+  (booking.crew == visit.crew or a.turbine == b.turbine)
+    and (visit.status is :in_danger
+      or booking.start < visit.climb_at + b.minutes() + request.site.travel(b.turbine, a.turbine))
+}
+
+pub spec fn is_held(request: Request, job: Int, booking: Booking) -> Bool {
+  any rival in 0..request.jobs.size { is_held_by(request, job, booking, rival) }
+}
+
+// An opening that no begun visit is in the way of.
+pub spec fn is_free(request: Request, job: Int, booking: Booking) -> Bool {
+  is_opening(request, job, booking) and not is_held(request, job, booking)
+}
+
+// In this and the next rule, `bookings` has an item for each job, which is none if it's left out or
+// has begun.
 pub spec fn is_sound(request: Request, bookings: [Booking?]) -> Bool {
   bookings.size == request.jobs.size
     and (every job in 0..bookings.size {
-      if bookings[job] is some(booking) { is_opening(request, job, booking) }
+      if bookings[job] is some(booking) { is_free(request, job, booking) }
     })
     and every job in 0..bookings.size {
       every rival in 0..bookings.size {
@@ -51,11 +72,11 @@ pub spec fn is_sound(request: Request, bookings: [Booking?]) -> Bool {
     }
 }
 
-// Any booking that would suit this job better, by being sooner or by being one at all, clashes with
-// another job that's at least as urgent.
+// Any free booking that would suit this job better, by being sooner or by being one at all, clashes
+// with another job that's at least as urgent.
 pub spec fn is_served_fairly(request: Request, bookings: [Booking?], job: Int) -> Bool {
   0 <= job < bookings.size and bookings.size == request.jobs.size and every better: Booking {
-    if is_opening(request, job, better) and is_improved_by(bookings[job], better) {
+    if is_free(request, job, better) and is_improved_by(bookings[job], better) {
       any rival in 0..bookings.size {
         rival != job
           and request.jobs[rival].priority <= request.jobs[job].priority
@@ -90,7 +111,7 @@ pub spec fn settles_ties_well(request: Request, bookings: [Booking?]) -> Bool {
 pub spec fn is_usual(request: Request, bookings: [Booking?]) -> Bool {
   is_sound(request, bookings) and every job in 0..bookings.size {
     every better: Booking {
-      if is_opening(request, job, better) and is_usually_preferred(request, better, bookings[job]) {
+      if is_free(request, job, better) and is_usually_preferred(request, better, bookings[job]) {
         any rival in 0..bookings.size {
           (request.jobs[rival].priority, rival) < (request.jobs[job].priority, job)
             and bookings[rival] is some(theirs)

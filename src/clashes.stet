@@ -1,0 +1,77 @@
+// Finds the visits that stand in the way of a booking.
+import ./request { Begun, Booking, Request }
+import ./rules { clash, is_held_by }
+import ./timeline { Span }
+
+// Returns the starts of a job that a rival's visit rules out, if the two share a crew or a tower.
+pub fn clashing_starts(request: Request, job: Size, rival: Size, rival_start: Int) -> Span {
+  a = request.jobs[job]
+  b = request.jobs[rival]
+  Span {
+    start: rival_start - request.site.travel(a.turbine, b.turbine) - a.minutes() + 1,
+    end: rival_start + b.minutes() + request.site.travel(b.turbine, a.turbine),
+  }
+}
+
+// The same, for a rival that has begun. Even one that's recalled holds on until its planned time.
+pub fn held_starts(request: Request, job: Size, rival: Size, visit: Begun) -> Span {
+  released = clashing_starts(request, job, rival, visit.climb_at).end
+  Span {
+    start: Int.min_value(),
+    end: if visit.status is :in_danger { Int.max_value() } else { released },
+  }
+}
+
+pub spec fn is_obstacle(
+  request: Request,
+  bookings: [Booking?],
+  job: Int,
+  booking: Booking,
+  rival: Int,
+) -> Bool {
+  is_held_by(request, job, booking, rival)
+    or (bookings.get(rival) is some(some(theirs)) and clash(request, job, booking, rival, theirs))
+}
+
+// Returns the jobs, begun or booked, that clash with this booking, in the order listed.
+pub fn obstacles(
+  request: Request,
+  bookings: [Booking?],
+  job: Size,
+  booking: Booking,
+) -> List<Size> {
+  require job < bookings.size, bookings.size == request.jobs.size
+  claim every rival: Size {
+    result.has(rival) == is_obstacle(request, bookings, job, booking, rival)
+  }
+
+  var found = List<Size>()
+  for rival in 0..bookings.size {
+    if stands_in_the_way(request, bookings, job, booking, rival) { found.push(rival) }
+  }
+
+  found
+}
+
+fn stands_in_the_way(
+  request: Request,
+  bookings: [Booking?],
+  job: Size,
+  booking: Booking,
+  rival: Size,
+) -> Bool {
+  require job < bookings.size, rival < bookings.size, bookings.size == request.jobs.size
+  claim result == is_obstacle(request, bookings, job, booking, rival)
+
+  is_same_tower = request.jobs[rival].turbine == request.jobs[job].turbine
+  if request.begun[rival] is some(visit) and (is_same_tower or visit.crew == booking.crew) {
+    if visit.status is :in_danger or booking.start < held_starts(request, job, rival, visit).end {
+      return true
+    }
+  }
+
+  theirs = bookings[rival] else return false
+  if not is_same_tower and theirs.crew != booking.crew { return false }
+  span = clashing_starts(request, job, rival, theirs.start)
+  span.start <= booking.start < span.end
+}
