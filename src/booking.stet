@@ -1,7 +1,13 @@
-// Books jobs one at a time, the most urgent first, each as early as it can go.
+// Books jobs one at a time, the most urgent first, each as early as it can go. Within a priority,
+// the promises that can be kept come first.
 import ./clashes { clashing_starts, held_starts }
+import ./jobs { Priority }
+import ./promises { keep_promises }
 import ./request { Booking, Request }
-import ./rules { agree_through, clash, is_fair_through, is_free, is_held, is_opening, is_sound }
+import ./rules {
+  agree_through, clash, honors_promise, is_fair_through, is_free, is_held, is_kept, is_kept_before,
+  is_opening, is_sound, spares_promises,
+}
 import ./timeline { Minute, Span, Times, covers }
 
 // When each crew could start each job, if there were no other jobs.
@@ -58,18 +64,20 @@ pub data Preferences {
   crew_costs: List<Int>,  // Among crews that could start a job equally soon, the cheapest gets it.
 }
 
-// Any booking that's sooner, or as soon with a cheaper crew, clashes with a job whose turn was
-// earlier.
+// Unless the job keeps a promise, any free booking that's sooner, or as soon with a cheaper crew,
+// clashes with a job whose turn was earlier.
 pub spec fn Preferences.are_followed(
   self,
   request: Request,
   bookings: [Booking?],
   job: Int,
 ) -> Bool {
-  0 <= job < bookings.size and every better: Booking {
+  if not (0 <= job < bookings.size) { return false }
+  is_kept(request, bookings, job) or every better: Booking {
     if is_free(request, job, better) and is_preferred(@crew_costs, better, bookings[job]) {
       any rival in 0..bookings.size {
-        goes_before(request, @job_boosts, rival, job)
+        (goes_before(request, @job_boosts, rival, job)
+            or is_kept_before(request, bookings, rival, job))
           and bookings[rival] is some(theirs)
           and clash(request, job, better, rival, theirs)
       }
@@ -107,6 +115,7 @@ pub fn Openings.rebook(
   proved require is_fair_through(@request, earlier, kept)
   claim is_fair_through(@request, result, through)
   claim agree_through(@request, result, earlier, kept)
+    and spares_promises(@request, result, earlier, kept)
   claim every job in 0..result.size {
     if kept < @request.jobs[job].priority <= through {
       preferences.are_followed(@request, result, job)
@@ -117,18 +126,76 @@ pub fn Openings.rebook(
     earlier.size,
     job => if @request.jobs[job].priority <= kept { earlier[job] } else { none },
   )
-  order = turn_order(@request, kept, through, preferences.job_boosts)
+  var done = kept
+  while next_priority(@request, done) is some(priority) and priority <= through {
+    invariant kept <= done <= through and is_fair_through(@request, bookings, done)
+    invariant every job in 0..bookings.size {
+      if @request.jobs[job].priority <= kept {
+        bookings[job] == earlier[job]
+      } else if @request.jobs[job].priority <= done {
+        preferences.are_followed(@request, bookings, job)
+      } else {
+        bookings[job] is none
+      }
+    }
+
+    bookings = @book_remaining(keep_promises(@request, bookings, priority), priority, preferences)
+    done = priority
+  }
+
+  bookings
+}
+
+pub fn next_priority(request: Request, after: Int) -> Priority? {
+  claim if result is some(next) { after < next }
+  claim every job in request.jobs {
+    if job.priority > after { result is some(next) and next <= job.priority }
+  }
+
+  request.jobs.map(job => job.priority).filter(priority => priority > after).min()
+}
+
+// Keeps the more urgent bookings and this priority's kept promises, and books its other jobs
+// afresh. Less urgent jobs are left unbooked.
+pub fn Openings.book_remaining(
+  self,
+  earlier: [Booking?],
+  priority: Priority,
+  preferences: Preferences,
+) -> List<Booking?> {
+  require preferences.job_boosts.size >= @request.jobs.size
+  proved require is_fair_through(@request, earlier, priority - 1),
+    every job in 0..earlier.size {
+      if @request.jobs[job].priority == priority { honors_promise(@request, earlier, job) }
+    }
+
+  claim is_fair_through(@request, result, priority)
+  claim every job in 0..result.size {
+    if is_settled(@request, earlier, job, priority) {
+      result[job] == earlier[job]
+    } else if @request.jobs[job].priority == priority {
+      preferences.are_followed(@request, result, job)
+    } else {
+      result[job] is none
+    }
+  }
+
+  var bookings = List<Booking?>.filled_by(
+    earlier.size,
+    job => if is_settled(@request, earlier, job, priority) { earlier[job] } else { none },
+  )
+  order = turn_order(@request, bookings, priority, preferences.job_boosts)
   for turn, job in order {
     // A booking is never moved, so what holds for a job after its turn holds to the end.
     invariant is_sound(@request, bookings)
     invariant every other in 0..bookings.size {
-      if @request.jobs[other].priority <= kept { bookings[other] == earlier[other] }
+      if is_settled(@request, earlier, other, priority) { bookings[other] == earlier[other] }
     }
 
     invariant every later in turn..order.size { bookings[order[later]] is none }
     invariant every done in 0..turn { preferences.are_followed(@request, bookings, order[done]) }
     invariant every other in 0..bookings.size {
-      if @request.jobs[other].priority > through { bookings[other] is none }
+      if @request.jobs[other].priority > priority { bookings[other] is none }
     }
 
     bookings[job] = @earliest_booking(bookings, job, preferences.crew_costs)
@@ -137,13 +204,23 @@ pub fn Openings.rebook(
   bookings
 }
 
-// Returns the position of each job whose priority is after `kept` and up to `through`, the most
-// urgent first.
-fn turn_order(request: Request, kept: Int, through: Int, boosts: [Int]) -> List<Size> {
-  require boosts.size >= request.jobs.size
+// The job is more urgent than this priority, or has it and keeps a promise.
+fn is_settled(request: Request, bookings: [Booking?], job: Size, priority: Int) -> Bool {
+  require job < bookings.size, bookings.size == request.jobs.size
+
+  request.jobs[job].priority < priority
+    or (request.jobs[job].priority == priority
+      and request.promised[job] is some(promise)
+      and bookings[job] == promise)
+}
+
+// Returns the position of each job of this priority that has no booking, in the order of their
+// turns.
+fn turn_order(request: Request, bookings: [Booking?], priority: Int, boosts: [Int]) -> List<Size> {
+  require boosts.size >= request.jobs.size, bookings.size == request.jobs.size
   claim every job in result { job < request.jobs.size }
   claim every job in 0..request.jobs.size {
-    result.has(job) == (kept < request.jobs[job].priority <= through)
+    result.has(job) == (request.jobs[job].priority == priority and bookings[job] is none)
   }
 
   claim every later in 0..result.size {
@@ -152,8 +229,8 @@ fn turn_order(request: Request, kept: Int, through: Int, boosts: [Int]) -> List<
 
   List<Size>
     .filled_by(request.jobs.size, job => job)
-    .filter(job => kept < request.jobs[job].priority <= through)
-    .sorted_by(job => (request.jobs[job].priority, -boosts[job]))
+    .filter(job => request.jobs[job].priority == priority and bookings[job] is none)
+    .sorted_by(job => -boosts[job])
 }
 
 fn Openings.earliest_booking(self, bookings: [Booking?], job: Size, crew_costs: [Int]) -> Booking? {

@@ -60,3 +60,29 @@ test "a recalled crew is held until it's due down, and one in danger for good, a
   both = Request.new(forecast, sample_site(), [sample_crew("Ada"), sample_crew("Bo")], jobs)
   expect book(both.as_of(91, begun)) == ["-", "Bo 240", "-"]
 }
+
+test "a promise keeps its crew and time, and an equal job is booked around it" {
+  crews = [sample_crew("Ada"), sample_crew("Bo")]
+  request = calm_request(12, crews, [sample_job("new"), sample_job("promised")])
+  expect book(request.as_of(0, [promise("promised", "Bo", 100)]), [9, 0]) == ["Ada 220", "Bo 100"]
+}
+
+test "a promise needs no time to set out" {
+  request = calm_request(12, [sample_crew("Ada")], [sample_job("oil")])
+  expect book(request.as_of(60, [promise("oil", "Ada", 60)])) == ["Ada 60"]
+}
+
+test "a more urgent job breaks a promise, which is then booked around the ones that are kept" {
+  jobs = [sample_job("a", priority: 2), sample_job("b", priority: 2), sample_job("fault")]
+  request = calm_request(12, [sample_crew("Ada")], jobs)
+  expect book(request.as_of(0, [promise("a", "Ada", 10), promise("b", "Ada", 140)]))
+    == ["Ada 260", "Ada 140", "Ada 10"]
+}
+
+test "of equal promises that clash, the earlier is kept, and then the one that's listed first" {
+  request = calm_request(12, [sample_crew("Ada")], ["a", "b", "c"].map(name => sample_job(name)))
+  chain = [promise("c", "Ada", 20), promise("b", "Ada", 120), promise("a", "Ada", 220)]
+  expect book(request.as_of(0, chain)) == ["Ada 220", "Ada 340", "Ada 20"]
+  tie = [promise("c", "Ada", 20), promise("b", "Ada", 20)]
+  expect book(request.as_of(0, tie)) == ["Ada 140", "Ada 20", "Ada 260"]
+}

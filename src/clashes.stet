@@ -1,6 +1,6 @@
 // Finds the visits that stand in the way of a booking.
 import ./request { Begun, Booking, Request }
-import ./rules { clash, is_held_by }
+import ./rules { is_obstacle }
 import ./timeline { Span }
 
 // Returns the starts of a job that a rival's visit rules out, if the two share a crew or a tower.
@@ -20,17 +20,6 @@ pub fn held_starts(request: Request, job: Size, rival: Size, visit: Begun) -> Sp
     start: Int.min_value(),
     end: if visit.status is :in_danger { Int.max_value() } else { released },
   }
-}
-
-pub spec fn is_obstacle(
-  request: Request,
-  bookings: [Booking?],
-  job: Int,
-  booking: Booking,
-  rival: Int,
-) -> Bool {
-  is_held_by(request, job, booking, rival)
-    or (bookings.get(rival) is some(some(theirs)) and clash(request, job, booking, rival, theirs))
 }
 
 // Returns the jobs, begun or booked, that clash with this booking, in the order listed.

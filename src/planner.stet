@@ -5,7 +5,7 @@ import ./jobs { Job }
 import ./progress { is_borne_out, is_true_status, status_is_borne_out }
 import ./reasons { Reason, explain, is_true }
 import ./request { Begun, Booking, Request }
-import ./rules { is_served_fairly, is_sound, settles_ties_well }
+import ./rules { honors_promise, is_served_fairly, is_sound, settles_ties_well }
 import ./search { best_bookings }
 import ./timeline { is_since }
 
@@ -26,6 +26,7 @@ pub fn plan(request: Request) -> List<Outcome> {
   claim result.size == request.jobs.size
   claim is_sound(request, bookings_of(result))
   claim every job in 0..result.size { is_served_fairly(request, bookings_of(result), job) }
+  claim every job in 0..result.size { honors_promise(request, bookings_of(result), job) }
   claim settles_ties_well(request, bookings_of(result))
   claim every job in 0..result.size {
     if result[job] is :left_out(reason) { is_true(reason, request, bookings_of(result), job) }

@@ -1,10 +1,10 @@
 // Explains why a job was left out.
 import ./booking { Openings }
-import ./clashes { is_obstacle, obstacles }
+import ./clashes { obstacles }
 import ./forecast { Forecast, Hazard }
 import ./jobs { Job }
 import ./request { Booking, Request }
-import ./rules { is_opening, is_served_fairly }
+import ./rules { is_obstacle, is_opening, is_served_fairly }
 import ./timeline { is_since }
 
 // A job gets the first of these that applies. If the request has a `now`, they only consider climbs

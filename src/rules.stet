@@ -56,12 +56,60 @@ pub spec fn is_free(request: Request, job: Int, booking: Booking) -> Bool {
   is_opening(request, job, booking) and not is_held(request, job, booking)
 }
 
-// In this and the next rule, `bookings` has an item for each job, which is none if it's left out or
+// In this and later rules, `bookings` has an item for each job, which is none if it's left out or
 // has begun.
+pub spec fn is_obstacle(
+  request: Request,
+  bookings: [Booking?],
+  job: Int,
+  booking: Booking,
+  rival: Int,
+) -> Bool {
+  is_held_by(request, job, booking, rival)
+    or (bookings.get(rival) is some(some(theirs)) and clash(request, job, booking, rival, theirs))
+}
+
+pub spec fn is_kept(request: Request, bookings: [Booking?], job: Int) -> Bool {
+  0 <= job < min(request.jobs.size, bookings.size)
+    and request.promised[job] is not none
+    and bookings[job] == request.promised[job]
+}
+
+// The rival has begun, is more urgent, or is as urgent and keeps a promise that comes first.
+pub spec fn outranks_promise(request: Request, bookings: [Booking?], job: Int, rival: Int) -> Bool {
+  if not (0 <= job < request.jobs.size and 0 <= rival < request.jobs.size) { return false }
+  request.begun[rival] is not none
+    or request.jobs[rival].priority < request.jobs[job].priority
+    or (request.jobs[rival].priority == request.jobs[job].priority
+      and is_kept(request, bookings, rival)
+      and request.promised[job] is some(promise)
+      and request.promised[rival] is some(theirs)
+      and (theirs.start, rival) < (promise.start, job))
+}
+
+pub spec fn breaks_promise(request: Request, bookings: [Booking?], job: Int, rival: Int) -> Bool {
+  outranks_promise(request, bookings, job, rival)
+    and request.promised[job] is some(promise)
+    and is_obstacle(request, bookings, job, promise, rival)
+}
+
+// If the job has a promise, it's kept, unless the weather, the crew or a rival breaks it.
+pub spec fn honors_promise(request: Request, bookings: [Booking?], job: Int) -> Bool {
+  if not (0 <= job < request.jobs.size) { return false }
+  promise = request.promised[job] else return true
+  is_kept(request, bookings, job)
+    or not is_workable(request, job, promise)
+    or any rival in 0..bookings.size { breaks_promise(request, bookings, job, rival) }
+}
+
 pub spec fn is_sound(request: Request, bookings: [Booking?]) -> Bool {
   bookings.size == request.jobs.size
     and (every job in 0..bookings.size {
-      if bookings[job] is some(booking) { is_free(request, job, booking) }
+      if bookings[job] is some(booking) {
+        is_workable(request, job, booking)
+          and not is_held(request, job, booking)
+          and (is_opening(request, job, booking) or is_kept(request, bookings, job))
+      }
     })
     and every job in 0..bookings.size {
       every rival in 0..bookings.size {
@@ -73,9 +121,11 @@ pub spec fn is_sound(request: Request, bookings: [Booking?]) -> Bool {
 }
 
 // Any free booking that would suit this job better, by being sooner or by being one at all, clashes
-// with another job that's at least as urgent.
+// with another job that's at least as urgent. A job that keeps its promise isn't looking for a
+// better one.
 pub spec fn is_served_fairly(request: Request, bookings: [Booking?], job: Int) -> Bool {
-  0 <= job < bookings.size and bookings.size == request.jobs.size and every better: Booking {
+  if not (0 <= job < bookings.size and bookings.size == request.jobs.size) { return false }
+  is_kept(request, bookings, job) or every better: Booking {
     if is_free(request, job, better) and is_improved_by(bookings[job], better) {
       any rival in 0..bookings.size {
         rival != job
@@ -90,7 +140,9 @@ pub spec fn is_served_fairly(request: Request, bookings: [Booking?], job: Int) -
 // The schedule is sound, and fair to each job of this priority or a more urgent one.
 pub spec fn is_fair_through(request: Request, bookings: [Booking?], priority: Int) -> Bool {
   is_sound(request, bookings) and every job in 0..bookings.size {
-    if request.jobs[job].priority <= priority { is_served_fairly(request, bookings, job) }
+    if request.jobs[job].priority <= priority {
+      is_served_fairly(request, bookings, job) and honors_promise(request, bookings, job)
+    }
   }
 }
 
@@ -106,20 +158,29 @@ pub spec fn settles_ties_well(request: Request, bookings: [Booking?]) -> Bool {
   }
 }
 
-// The schedule in which equal jobs go in the order listed, and each gets the soonest start that's
-// left, and then the crew with the fewest skills.
+// The schedule in which equal jobs go in the order listed, after their promises, and each gets the
+// soonest start that's left, and then the crew with the fewest skills.
 pub spec fn is_usual(request: Request, bookings: [Booking?]) -> Bool {
   is_sound(request, bookings) and every job in 0..bookings.size {
-    every better: Booking {
-      if is_free(request, job, better) and is_usually_preferred(request, better, bookings[job]) {
-        any rival in 0..bookings.size {
-          (request.jobs[rival].priority, rival) < (request.jobs[job].priority, job)
-            and bookings[rival] is some(theirs)
-            and clash(request, job, better, rival, theirs)
+    honors_promise(request, bookings, job)
+      and (is_kept(request, bookings, job) or every better: Booking {
+        if is_free(request, job, better) and is_usually_preferred(request, better, bookings[job]) {
+          any rival in 0..bookings.size {
+            ((request.jobs[rival].priority, rival) < (request.jobs[job].priority, job)
+                or is_kept_before(request, bookings, rival, job))
+              and bookings[rival] is some(theirs)
+              and clash(request, job, better, rival, theirs)
+          }
         }
-      }
-    }
+      })
   }
+}
+
+// The rival keeps a promise, and is at least as urgent, so the job is booked around it.
+pub spec fn is_kept_before(request: Request, bookings: [Booking?], rival: Int, job: Int) -> Bool {
+  0 <= job < request.jobs.size
+    and is_kept(request, bookings, rival)
+    and request.jobs[rival].priority <= request.jobs[job].priority
 }
 
 spec fn is_usually_preferred(request: Request, other: Booking, current: Booking?) -> Bool {
@@ -129,10 +190,21 @@ spec fn is_usually_preferred(request: Request, other: Booking, current: Booking?
       < (held.start, Set.of(request.crews[held.crew].skills).size, held.crew)
 }
 
-// `a` leaves out fewer jobs of this priority than `b`, and no more urgent job pays for that.
+// `a` leaves out fewer jobs of this priority than `b`, and no more urgent job pays for that. Nor
+// does a promise that's as urgent.
 pub spec fn improves(request: Request, a: [Booking?], b: [Booking?], priority: Int) -> Bool {
   left_out(request, a, priority) < left_out(request, b, priority)
     and agree_through(request, a, b, priority - 1)
+    and spares_promises(request, a, b, priority)
+}
+
+// Each promise of this priority, or a more urgent one, that `b` keeps, `a` keeps too.
+pub spec fn spares_promises(request: Request, a: [Booking?], b: [Booking?], priority: Int) -> Bool {
+  every job in 0..request.jobs.size {
+    if request.jobs[job].priority <= priority and is_kept(request, b, job) {
+      is_kept(request, a, job)
+    }
+  }
 }
 
 // Each job of this priority, or a more urgent one, has the same start in both, or none in either.

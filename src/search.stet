@@ -1,12 +1,12 @@
 // Tries other ways to settle ties, to fit the jobs that were crowded out. It takes one priority at
 // a time, and never looks at a less urgent job, so those can't affect the more urgent ones. Every
-// schedule comes from `rebook`, so nothing here can break a rule.
-import ./booking { Openings, Preferences }
+// schedule comes from booking.stet, so nothing here can break a rule.
+import ./booking { Openings, Preferences, next_priority }
 import ./jobs { Priority }
 import ./request { Booking, Request }
 import ./rules {
-  agree_through, improves, is_fair_through, is_served_fairly, is_sound, is_usual, left_out,
-  settles_ties_well,
+  agree_through, honors_promise, improves, is_fair_through, is_served_fairly, is_sound, is_usual,
+  left_out, settles_ties_well, spares_promises,
 }
 
 // The other orders that are tried for each priority. Later ones seldom gain a job.
@@ -22,6 +22,7 @@ type Draft { bookings: List<Booking?>, preferences: Preferences }
 pub fn best_bookings(openings: Openings) -> List<Booking?> {
   claim is_sound(openings.request, result)
   claim every job in 0..result.size { is_served_fairly(openings.request, result, job) }
+  claim every job in 0..result.size { honors_promise(openings.request, result, job) }
   claim settles_ties_well(openings.request, result)
   claim Draft.free_crews.calls.size <= 10
 
@@ -60,6 +61,7 @@ pub fn best_bookings(openings: Openings) -> List<Booking?> {
 
     prove draft.bookings == booked or improves(request, draft.bookings, booked, priority)
     prove agree_through(request, draft.bookings, before, settled)
+    prove spares_promises(request, draft.bookings, before, settled)
     proof gains_are_kept(request, draft.bookings, before, usual, settled)
     settled = priority
   }
@@ -75,19 +77,11 @@ proof fn gains_are_kept(
   usual: [Booking?],
   settled: Int,
 ) {
-  require agree_through(request, after, before, settled)
+  require agree_through(request, after, before, settled),
+    spares_promises(request, after, before, settled)
   claim every gained in 1..=settled {
     if improves(request, before, usual, gained) { improves(request, after, usual, gained) }
   }
-}
-
-fn next_priority(request: Request, after: Int) -> Priority? {
-  claim if result is some(next) { after < next }
-  claim every job in request.jobs {
-    if job.priority > after { result is some(next) and next <= job.priority }
-  }
-
-  request.jobs.map(job => job.priority).filter(priority => priority > after).min()
 }
 
 // Tries other orders for the jobs of one priority.
@@ -97,8 +91,8 @@ fn Draft.reorder(edit self, openings: Openings, priority: Priority) {
   claim @bookings == old @bookings or improves(openings.request, @bookings, old @bookings, priority)
 
   // It tries at most 11 other orders, and none of them fits more than the one that it keeps.
-  claim Openings.rebook.calls.size <= 11
-  claim every call in Openings.rebook.calls {
+  claim Openings.book_remaining.calls.size <= 11
+  claim every call in Openings.book_remaining.calls {
     if call.result is some(tried) {
       left_out(openings.request, tried, priority) >= left_out(openings.request, @bookings, priority)
     }
@@ -117,7 +111,7 @@ fn Draft.reorder(edit self, openings: Openings, priority: Priority) {
       }
     }
 
-    attempt = openings.rebook(@bookings, priority - 1, priority, trial)
+    attempt = openings.book_remaining(@bookings, priority, trial)
     waiting = crowded_out(openings, attempt, priority)
     if beats(openings.request, attempt, @bookings, priority) {
       self = Draft { bookings: attempt, preferences: trial }
@@ -176,6 +170,8 @@ fn beats(request: Request, a: [Booking?], b: [Booking?], priority: Priority) -> 
 
   for index, job in request.jobs {
     if job.priority < priority and a[index]?.start != b[index]?.start { return false }
+    promise = request.promised[index] else continue
+    if job.priority <= priority and b[index] == promise and a[index] != promise { return false }
   }
 
   missing(request, a, priority).size < missing(request, b, priority).size

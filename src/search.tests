@@ -1,5 +1,5 @@
 import ./jobs { Job, Stage, StageMinutes }
-import ./samples { calm_request, hourly, sample_crew, sample_job, sample_site }
+import ./samples { calm_request, hourly, promise, sample_crew, sample_job, sample_site }
 
 fn booked_names(request: Request) -> List<Text> {
   var names = List<Text>()
@@ -142,4 +142,20 @@ test "one job left out is worse than any number of less urgent ones" {
   expect beats(request, [booked, none, none], [none, booked, booked], 1)
   expect not beats(request, [none, booked, booked], [booked, none, none], each(1, 2, 3))
   expect beats(request, [booked, none, booked], [booked, none, none], 3)
+}
+
+// The cable would fit if Bo took the oil. The bolts would start at the same time, but with Cy.
+test "a specialist isn't freed by breaking a promise that's at least as urgent" {
+  crews = [
+    sample_crew("Ada", ["wiring", "oil"]),
+    sample_crew("Bo", ["rope", "oil"]),
+    sample_crew("Cy"),
+  ]
+  oil = Job { ..sample_job("oil"), skills: ["oil"] }
+  cable = Job { ..sample_job("cable", "T3", priority: 3), skills: ["wiring"] }
+  for (priority, expected) in [(2, [0, 1, -1]), (3, [0, 1, -1]), (4, [1, 2, 0])] {
+    request = calm_request(3, crews, [oil, sample_job("bolts", "T2", priority), cable])
+    bookings = best_bookings(Openings.new(request.as_of(0, [promise("bolts", "Bo", 10)])))
+    expect bookings.map(booking => booking?.crew else -1) == expected
+  }
 }
