@@ -8,6 +8,7 @@ import ./src/forecast
 import ./src/jobs
 import ./src/planner
 import ./src/progress
+import ./src/promises
 import ./src/reasons
 import ./src/request
 import ./src/site
@@ -15,6 +16,13 @@ import ./src/timeline
 
 // Returns an outcome for each of the request's jobs, in the same order.
 pub fn plan(asked: Request) -> List<Outcome> { planner.plan(asked) }
+
+// Returns the promises that this plan for the request breaks, in the order of their jobs.
+pub fn changes(asked: Request, outcomes: [Outcome]) -> List<Change> {
+  require outcomes.size == asked.jobs.size
+
+  planner.changes(asked, outcomes)
+}
 
 // What goes into a request.
 pub type Request = request.Request
@@ -46,6 +54,8 @@ pub type Reason = reasons.Reason
 pub type NearMiss = reasons.NearMiss
 pub type Hazard = forecast.Hazard
 pub type Booking = request.Booking
+pub type Change = promises.Change
+pub type Breach = promises.Breach
 
 // Time, and sets of minutes such as a forecast's windows.
 pub type Minute = timeline.Minute

@@ -3,6 +3,7 @@ import ./booking { Openings }
 import ./forecast { Forecast, calm_is_harmless }
 import ./jobs { Job }
 import ./progress { is_borne_out, is_true_status, status_is_borne_out }
+import ./promises { Change, broken_promises, is_true_breach, lists_breaches }
 import ./reasons { Reason, explain, is_true }
 import ./request { Begun, Booking, Request }
 import ./rules { honors_promise, is_served_fairly, is_sound, settles_ties_well }
@@ -95,9 +96,34 @@ pub fn plan(request: Request) -> List<Outcome> {
   outcomes
 }
 
+// Returns the broken promises, in the order of the jobs. `outcomes` has to be this request's plan.
+pub fn changes(request: Request, outcomes: [Outcome]) -> List<Change> {
+  require outcomes.size == request.jobs.size
+  claim lists_breaches(result, request, bookings_of(outcomes))
+
+  broken_promises(request, outcomes.map(booking_of))
+}
+
+// Each promise is either kept exactly, or listed as it was made, with a true reason.
+pub proof fn promises_are_accounted_for(request: Request, outcomes: [Outcome], listed: [Change]) {
+  require outcomes == plan(request), listed == changes(request, outcomes)
+  claim every job in 0..request.jobs.size {
+    if request.promised[job] is some(promise) {
+      (outcomes[job] is :booked(visit)
+          and (visit.crew, visit.climb_at) == (promise.crew, promise.start))
+        != any change in listed { change.job == job }
+    }
+  }
+
+  claim every change in listed {
+    is_true_breach(change.why, request, bookings_of(outcomes), change.job)
+      and request.promised[change.job] == change.promised
+  }
+}
+
 pub spec fn bookings_of(outcomes: [Outcome]) -> [Booking?] { outcomes.map(booking_of) }
 
-spec fn booking_of(outcome: Outcome) -> Booking? {
+fn booking_of(outcome: Outcome) -> Booking? {
   if outcome is :booked(visit) { Booking { crew: visit.crew, start: visit.climb_at } } else { none }
 }
 

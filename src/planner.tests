@@ -1,6 +1,7 @@
 import ./crews { Crew, Shift }
 import ./forecast { Reading }
 import ./jobs { Stage }
+import ./promises { Breach }
 import ./samples { calm_request, promise, sample_crew, sample_job }
 import ./site { Site }
 
@@ -65,4 +66,45 @@ test "a job that a less urgent begun visit keeps out is told so" {
   jobs = [sample_job("paint", priority: 4), sample_job("brake")]
   request = calm_request(3, [sample_crew("Ada")], jobs).as_of(20, [promise("paint", "Ada", 10)])
   expect plan(request)[1] == :left_out(:crowded_out(Booking { crew: 0, start: 20 }, [0]))
+}
+
+fn breaches(request: Request) -> List<(Int, Breach)> {
+  changes(request, plan(request)).map(change => (Int(change.job), change.why))
+}
+
+test "a promise is broken for the weather before the crew, and for the crew before a clash" {
+  jobs = [sample_job("begun"), sample_job("oil"), Job { ..sample_job("blade"), skills: ["rope"] }]
+  request = calm_request(6, [sample_crew("Ada", shift_end: 350)], jobs)
+  for (job, climb_at, expected) in [
+    ("oil", 241, [(1, Breach.weather)]),
+    ("oil", 221, [(1, Breach.crew)]),
+    ("blade", 100, [(2, Breach.crew)]),
+    ("oil", 119, [(1, Breach.clash([0]))]),
+  ] {
+    promises = [promise("begun", "Ada", 0), promise(job, "Ada", climb_at)]
+    expect breaches(request.as_of(50, promises)) == expected
+  }
+
+  expect breaches(request.as_of(50, [promise("begun", "Ada", 0), promise("oil", "Ada", 120)])) == []
+}
+
+// The long promise clashes with all of the other visits. Bo has fewer skills, and gets the fault.
+test "a clash lists just the jobs that break the promise" {
+  jobs = [
+    sample_job("long", priority: 2, work: 900),
+    sample_job("earlier", "T2", priority: 2),
+    sample_job("later", priority: 2),
+    sample_job("new", priority: 2),
+    sample_job("fault"),
+    sample_job("begun", priority: 4),
+  ]
+  request = calm_request(20, [sample_crew("Ada", ["rope"], 1100), sample_crew("Bo")], jobs)
+    .as_of(20, [
+      promise("long", "Ada", 110),
+      promise("earlier", "Ada", 20),
+      promise("later", "Bo", 400),
+      promise("begun", "Bo", 10),
+    ])
+  expect changes(request, plan(request))
+    == [Change { job: 0, promised: Booking { crew: 0, start: 110 }, why: :clash([1, 4, 5]) }]
 }

@@ -2,11 +2,15 @@
 import ./clashes { obstacles }
 import ./request { Booking, Request }
 import ./rules {
-  breaks_promise, honors_promise, is_fair_through, is_kept, is_workable, outranks_promise,
+  breaks_promise, can_be_kept, honors_promise, is_fair_through, is_kept, is_workable,
+  outranks_promise,
 }
 
 // A broken promise gets the first of these that applies. `clash` has every job that breaks it.
 pub type Breach = weather | crew | clash(List<Size>)
+
+// A promise that a plan breaks. `job` is a position in the request's jobs.
+pub data Change { job: Size, promised: Booking, why: Breach }
 
 // What each breach says about a promise. That includes that no breach above it applies.
 pub spec fn is_true_breach(
@@ -28,10 +32,7 @@ pub spec fn is_true_breach(
 fn breach_of(request: Request, bookings: [Booking?], index: Size) -> Breach? {
   require index < bookings.size, bookings.size == request.jobs.size
   claim if result is some(breach) { is_true_breach(breach, request, bookings, index) }
-  claim if result is none and request.promised[index] is some(promise) {
-    is_workable(request, index, promise)
-      and every rival in 0..bookings.size { not breaks_promise(request, bookings, index, rival) }
-  }
+  claim (result is none) == can_be_kept(request, bookings, index)
 
   promise = try request.promised[index]
   (job, crew) = (request.jobs[index], request.crews[promise.crew])
@@ -111,4 +112,29 @@ fn promise_order(request: Request, priority: Int) -> List<Size> {
     .filled_by(request.jobs.size, job => job)
     .filter(job => request.promised[job] is not none and request.jobs[job].priority == priority)
     .sorted_by(job => request.promised[job]?.start else panic("only promised jobs are left"))
+}
+
+// Every change is true, and no promise that there's a reason to break is missing.
+pub spec fn lists_breaches(changes: [Change], request: Request, bookings: [Booking?]) -> Bool {
+  (every change in changes {
+    is_true_breach(change.why, request, bookings, change.job)
+      and request.promised[change.job] == change.promised
+  })
+    and every job in 0..request.jobs.size {
+      can_be_kept(request, bookings, job) or any change in changes { change.job == job }
+    }
+}
+
+pub fn broken_promises(request: Request, bookings: [Booking?]) -> List<Change> {
+  require bookings.size == request.jobs.size
+  claim lists_breaches(result, request, bookings)
+
+  var changes = List<Change>()
+  for job, row in request.promised {
+    if row is some(promised) and breach_of(request, bookings, job) is some(why) {
+      changes.push(Change { job, promised, why })
+    }
+  }
+
+  changes
 }

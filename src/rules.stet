@@ -93,13 +93,20 @@ pub spec fn breaks_promise(request: Request, bookings: [Booking?], job: Int, riv
     and is_obstacle(request, bookings, job, promise, rival)
 }
 
-// If the job has a promise, it's kept, unless the weather, the crew or a rival breaks it.
-pub spec fn honors_promise(request: Request, bookings: [Booking?], job: Int) -> Bool {
+// If the job has a promise, neither the weather, the crew nor a rival breaks it.
+pub spec fn can_be_kept(request: Request, bookings: [Booking?], job: Int) -> Bool {
   if not (0 <= job < request.jobs.size) { return false }
   promise = request.promised[job] else return true
-  is_kept(request, bookings, job)
-    or not is_workable(request, job, promise)
-    or any rival in 0..bookings.size { breaks_promise(request, bookings, job, rival) }
+  is_workable(request, job, promise)
+    and every rival in 0..bookings.size { not breaks_promise(request, bookings, job, rival) }
+}
+
+// If the job has a promise that can be kept, it is.
+pub spec fn honors_promise(request: Request, bookings: [Booking?], job: Int) -> Bool {
+  0 <= job < request.jobs.size
+    and (request.promised[job] is none
+      or is_kept(request, bookings, job)
+      or not can_be_kept(request, bookings, job))
 }
 
 pub spec fn is_sound(request: Request, bookings: [Booking?]) -> Bool {

@@ -1,5 +1,7 @@
 // The README's library example. From this folder it sees only what another program would.
-import windplan { Crew, Forecast, Job, Reading, Request, Shift, Site, Stage, plan }
+import windplan {
+  Crew, Forecast, Job, Promise, Reading, Request, Shift, Site, Stage, changes, plan,
+}
 
 test "the README's library example works" {
   forecast = Forecast.new([Reading { at: 0, wind: 6.5 }, Reading { at: 180, wind: 8.0 }], 180)
@@ -9,6 +11,12 @@ test "the README's library example works" {
   work = Stage { minutes: 90, wind_limit: 10.0 }
   job = Job { name: "Oil", turbine: "T1", priority: 1, climb: ladder, work, descent: ladder }
 
-  outcomes = plan(Request.new(forecast, site, [crew], [job]))
+  request = Request.new(forecast, site, [crew], [job])
+  outcomes = plan(request)
   expect outcomes[0] is :booked(visit) and visit.climb_at == 15 and visit.down_at == 145
+
+  later = request.as_of(20, [Promise { job: "Oil", crew: "Alpha", climb_at: 90 }])
+  replanned = plan(later)
+  expect replanned[0] is :booked(moved) and moved.climb_at == 35
+  expect changes(later, replanned)[0].why == :weather
 }
