@@ -1,19 +1,24 @@
 // Reads a request from JSON, in the form that README.md describes.
-import json { Json }
+import json { Json, RawJson }
 import ./crews { Crew, Shift }
 import ./forecast { Forecast, Reading, RepeatedReading, Speed }
 import ./jobs { Job }
-import ./request { Request, RequestError }
+import ./request { Promise, PromiseError, Request, RequestError }
 import ./site { Route, Site, SiteError }
 import ./stamps { Stamp }
 import ./timeline { Minutes }
 
-data Input is Json {
+data Input {
   forecast: ForecastInput,
   site: SiteInput,
   crews: List<CrewInput>,
   jobs: List<Job>,
+  now: Stamp?,
+  promised: List<PromiseInput>?,
 }
+
+// A null `now` would plan as if no crew were out.
+Input is Json { null_is_none = false }
 
 data ForecastInput { max_step_minutes: Minutes, readings: List<ReadingInput> }
 data ReadingInput { at: Stamp, wind: Speed? }
@@ -22,6 +27,22 @@ data CrewInput { name: Text, base: Text, skills: List<Text> = [], shifts: List<S
 
 data ShiftInput { start: Stamp, end: Stamp }
   where start.minute < end.minute, "must end after it starts"
+
+// The fields after `climb_at` are ignored. They let a plan's rows be pasted as they are.
+data PromiseInput {
+  job: Text,
+  crew: Text,
+  climb_at: Stamp,
+  turbine: RawJson?,
+  work_at: RawJson?,
+  descend_at: RawJson?,
+  down_at: RawJson?,
+  window_closes: RawJson?,
+  status: RawJson?,
+  descend_by: RawJson?,
+}
+
+data PromisedWithoutNow {}
 
 pub data InvalidRequest { message: Text }
 
@@ -35,6 +56,8 @@ pub fn read_request(source: [u8]) -> Request fails InvalidRequest {
           "the forecast has two readings for {Stamp { minute: reading.at }}"
         SiteError(problem) => describe_site_error(problem)
         RequestError(problem) => describe_request_error(problem)
+        PromiseError(problem) => describe_promise_error(problem)
+        PromisedWithoutNow(_) => "the request has \"promised\", but no \"now\""
       },
     }
   }
@@ -42,12 +65,22 @@ pub fn read_request(source: [u8]) -> Request fails InvalidRequest {
 
 fn request_of(input: Input) -> Request {
   readings = input.forecast.readings.map(each => Reading { at: each.at.minute, wind: each.wind })
-  Request.new(
+  request = Request.new(
     Forecast.new(readings, input.forecast.max_step_minutes),
     Site.new(input.site.places, input.site.travel_minutes, input.site.routes),
     input.crews.map(crew_of),
     input.jobs,
   )
+  if input.now is some(now) {
+    return request.as_of(now.minute, (input.promised else []).map(promise_of))
+  }
+
+  if input.promised is not none { fail PromisedWithoutNow {} }
+  request
+}
+
+fn promise_of(input: PromiseInput) -> Promise {
+  Promise { job: input.job, crew: input.crew, climb_at: input.climb_at.minute }
 }
 
 fn crew_of(input: CrewInput) -> Crew {
@@ -71,5 +104,13 @@ fn describe_request_error(problem: RequestError) -> Text {
       "crew \"{crew}\" is based at \"{base}\", which isn't in site.places"
     :unknown_turbine(job, turbine) =>
       "job \"{job}\" is at \"{turbine}\", which isn't in site.places"
+  }
+}
+
+fn describe_promise_error(problem: PromiseError) -> Text {
+  match problem {
+    :unknown_job(job) => "a promise names job \"{job}\", which isn't in jobs"
+    :unknown_crew(job, crew) => "job \"{job}\" is promised to \"{crew}\", which isn't in crews"
+    :repeated_promise(job) => "job \"{job}\" is promised twice"
   }
 }

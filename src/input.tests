@@ -1,5 +1,6 @@
 import ./jobs { Stage }
 import ./planner { plan }
+import ./request { Booking }
 import ./samples { sample_json }
 
 // Returns what's said about the sample request, once a part of it has been replaced.
@@ -88,4 +89,35 @@ test "a damaged request is refused or planned, and never panics" (position: u16,
   if new_byte is some(byte) { source[at] = byte } else { source.truncate(at) }
   request = read_request(source) catch _ { return }
   expect plan(request).size == request.jobs.size
+}
+
+const now_field = `"now": "1970-01-01T01:00:00Z"`
+const row = `{"job": "gearbox", "crew": "Ada", "climb_at": "1970-01-01T02:00:00+01:00"}`
+
+fn complaint_with(fields: Str) -> Text { complaint(`"site":`, fields + `, "site":`) }
+
+fn promised(rows: Str) -> Text { now_field + `, "promised": [` + rows + "]" }
+
+test "a promise reaches the request, and the other fields of a plan's rows are ignored" {
+  extra = `"turbine": "T9", "work_at": 1, "descend_at": "", "down_at": null, `
+    + `"window_closes": [], "status": "past", "descend_by": null, "job"`
+  fields = promised(each<Text>(row, row.replace(`"job"`, extra)))
+  request = read_request(sample_json.replace(`"site":`, fields + `, "site":`))
+  expect request.now == 60 and request.promised == [Booking { crew: 0, start: 60 }]
+}
+
+test "a bad promise is refused by name" {
+  expect complaint_with(`"promised": [` + each(row, "") + "]")
+    == `the request has "promised", but no "now"`
+  expect complaint_with(promised(row.replace("gearbox", "gears")))
+    == `a promise names job "gears", which isn't in jobs`
+  expect complaint_with(promised(row.replace("Ada", "Zulu")))
+    == `job "gearbox" is promised to "Zulu", which isn't in crews`
+  expect complaint_with(promised("{row}, {row}")) == `job "gearbox" is promised twice`
+  expect complaint_with(promised(row.replace(`"job"`, `"why": 1, "job"`)))
+    == `"promised[0]": line 7: the name at column 48 isn't allowed here`
+  expect complaint_with(now_field.replace(":00Z", ":01Z"))
+    .starts_with(`"now": must be a time on a whole minute`)
+  expect complaint_with(`"now": null`).starts_with(`"now": `)
+  expect complaint_with(now_field + `, "promised": null`).starts_with(`"promised": `)
 }
