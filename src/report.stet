@@ -5,27 +5,22 @@ import time
 import unicode
 import ./forecast { Hazard }
 import ./jobs { Job }
-import ./planner { Outcome }
+import ./planner { Outcome, changes }
 import ./progress { Status }
+import ./promises { Breach, Change }
 import ./reasons { NearMiss, Reason }
 import ./request { Booking, Request }
 import ./stamps { Stamp }
 import ./timeline { Minute }
 
-// Visits are in order of crew and then time, and jobs that were left out in order of priority.
-pub data Report is Json { booked: List<Booked>, left_out: List<LeftOut>, begun: List<BegunRow>? }
-
-// The JSON only has `begun` if the request has a `now`. It's in the order that the jobs are listed.
-pub data BegunRow {
-  crew: Text,
-  job: Text,
-  turbine: Text,
-  climb_at: Stamp,
-  status: Text,
-  descend_by: Stamp?,
+// Visits are in order of crew and then time, and jobs that were left out in order of priority. The
+// last two lists are in the order of the jobs, and are only there if the request has a `now`.
+pub data Report is Json {
+  booked: List<Booked>,
+  left_out: List<LeftOut>,
+  begun: List<BegunRow>?,
+  changes: List<ChangeRow>?,
 }
-
-pub BegunRow is Json { writes_null = true }
 
 pub data Booked {
   crew: Text,
@@ -40,6 +35,19 @@ pub data Booked {
 
 pub data LeftOut { job: Text, priority: Int, reason: Text, explanation: Text }
 
+pub data BegunRow {
+  crew: Text,
+  job: Text,
+  turbine: Text,
+  climb_at: Stamp,
+  status: Text,
+  descend_by: Stamp?,
+}
+
+pub BegunRow is Json { writes_null = true }
+
+pub data ChangeRow { crew: Text, job: Text, climb_at: Stamp, why: Text, clashes_with: List<Text> }
+
 // `outcomes` has to be the plan for this request.
 pub fn Report.new(request: Request, outcomes: [Outcome]) -> Report {
   require outcomes.size == request.jobs.size
@@ -48,7 +56,8 @@ pub fn Report.new(request: Request, outcomes: [Outcome]) -> Report {
     result.shows(request, request.jobs[index], outcomes[index])
   }
 
-  var report = Report { booked: [], left_out: [], begun: none }, begun = List<BegunRow>()
+  var report = Report { booked: [], left_out: [], begun: none, changes: none }
+  var begun = List<BegunRow>()
   for index, job in request.jobs {
     match outcomes[index] {
       :booked(visit) => report.booked.push(Booked {
@@ -78,7 +87,11 @@ pub fn Report.new(request: Request, outcomes: [Outcome]) -> Report {
     }
   }
 
-  if request.now is not none or not begun.is_empty() { report.begun = begun }
+  if request.now is not none or not begun.is_empty() {
+    report.begun = begun
+    report.changes = changes(request, outcomes).map(change => row_of(request, change))
+  }
+
   report.booked.sort_by(row => (row.crew[..], row.climb_at.minute))
   report.left_out.sort_by(row => row.priority)
   report
@@ -113,8 +126,24 @@ pub spec fn Report.shows(self, request: Request, job: Job, outcome: Outcome) -> 
   }
 }
 
+fn row_of(request: Request, change: Change) -> ChangeRow {
+  ChangeRow {
+    crew: request.crews[change.promised.crew].name,
+    job: request.jobs[change.job].name,
+    climb_at: stamp(change.promised.start),
+    why: breach_code(change.why),
+    clashes_with: if change.why is :clash(rivals) {
+      rivals.map(rival => request.jobs[rival].name)
+    } else {
+      []
+    },
+  }
+}
+
 fn stamp(minute: Int) -> Stamp {
-  Stamp { minute: Minute.of(minute) else panic("a plan's times are inside its forecast") }
+  Stamp {
+    minute: Minute.of(minute) else panic("a plan's times are promised, or inside its forecast"),
+  }
 }
 
 table code_of(reason: Reason) -> Str {
@@ -131,6 +160,12 @@ table status_code(status: Status) -> Str {
   :under_way   => "under_way"
   :recalled(_) => "recalled"
   :in_danger   => "in_danger"
+}
+
+table breach_code(breach: Breach) -> Str {
+  :weather  => "weather"
+  :crew     => "crew"
+  :clash(_) => "clash"
 }
 
 fn explanation(request: Request, job: Job, reason: Reason) -> Text {

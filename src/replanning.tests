@@ -1,0 +1,159 @@
+// The cases that came with the ticket for replanning, from the request's JSON to the plan's.
+import json
+import ./input { InvalidRequest, read_request }
+import ./planner { plan }
+import ./report { Report }
+
+// In all the JSON here, ' stands for a double quote.
+fn at(time: Str) -> Text { "'2027-03-01T{time}:00Z'" }
+
+fn crew(name: Str, skills: Str = "", end: Str = "17:00") -> Text {
+  "\{'name':'{name}','base':'Depot','skills':[{skills}],"
+    + "'shifts':[\{'start':{at("07:00")},'end':{at(end)}}]}"
+}
+
+fn job(name: Str, turbine: Str, priority: Int, work: Int, skills: Str = "") -> Text {
+  ladder = "\{'minutes':20,'wind_limit':12}"
+  "\{'name':'{name}','turbine':'{turbine}','priority':{priority},'skills':[{skills}],"
+    + "'climb':{ladder},'work':\{'minutes':{work},'wind_limit':10},'descent':{ladder}}"
+}
+
+fn row(job_name: Str, crew_name: Str, climb_at: Str) -> Text {
+  "\{'job':'{job_name}','crew':'{crew_name}','climb_at':{at(climb_at)}}"
+}
+
+// The wind is 6 on each hour from 07:00 to 18:00, except that `gust` gives one hour's.
+fn replan(
+  now: Str,
+  crews: [Text],
+  jobs: [Text],
+  promised: [Text] = [],
+  gust: (Int, Int) = (7, 6),
+  routes: Str = "",
+) -> Text {
+  readings = List.filled_by(12, i => {
+    "\{'at':{at("{(7 + i).zero_pad(2)}:00")},'wind':{if 7 + i == gust.0 { gust.1 } else { 6 }}}"
+  })
+
+  source = "\{'now':{at(now)},"
+    + "'forecast':\{'max_step_minutes':60,'readings':[{readings.join(",")}]},"
+    + "'site':\{'places':['Depot','T1','T2','T3'],'travel_minutes':15,'routes':[{routes}]},"
+    + "'crews':[{crews.join(",")}],'jobs':[{jobs.join(",")}]"
+    + if promised.is_empty() { "}" } else { ",'promised':[{promised.join(",")}]}" }
+  request = read_request(source.replace("'", "\""))
+  json.parse(Report(request, plan(request)).as_json()).json().replace("\"", "'")
+}
+
+fn answer(visits: [Text], begun_rows: [Text] = [], change_rows: [Text] = []) -> Text {
+  "\{'booked':[{visits.join(",")}],'left_out':[],"
+    + "'begun':[{begun_rows.join(",")}],'changes':[{change_rows.join(",")}]}"
+}
+
+fn booked(crew_name: Str, job_name: Str, turbine: Str, times: Str) -> Text {
+  [climb, work, descend, down] = times.words().list() else panic("a visit has four times")
+  "\{'crew':'{crew_name}','job':'{job_name}','turbine':'{turbine}','climb_at':{at(climb)},"
+    + "'work_at':{at(work)},'descend_at':{at(descend)},'down_at':{at(down)},"
+    + "'window_closes':{at("18:00")}}"
+}
+
+fn begun(
+  crew_name: Str,
+  job_name: Str,
+  turbine: Str,
+  status: Str,
+  descend_by: Str = "null",
+) -> Text {
+  "\{'crew':'{crew_name}','job':'{job_name}','turbine':'{turbine}','climb_at':{at("07:15")},"
+    + "'status':'{status}','descend_by':{descend_by}}"
+}
+
+fn change(crew_name: Str, job_name: Str, climb_at: Str, why: Str, rivals: Str = "") -> Text {
+  "\{'crew':'{crew_name}','job':'{job_name}','climb_at':{at(climb_at)},"
+    + "'why':'{why}','clashes_with':[{rivals}]}"
+}
+
+test "a crew sets out from its base at now" {
+  expect replan("09:00", [crew("Alpha")], [job("Oil", "T1", 1, 60)])
+    == answer([booked("Alpha", "Oil", "T1", "09:15 09:35 10:35 10:55")])
+}
+
+test "promises are kept, though they could go sooner" {
+  jobs = [job("Bolts", "T2", 2, 60), job("Oil", "T1", 2, 60), job("Look", "T3", 2, 10)]
+  oil = booked("Alpha", "Oil", "T1", "10:00 10:20 11:20 11:40")
+  expect replan("08:00", [crew("Alpha")], jobs, [
+    oil.replace("18:00", "12:00"),
+    row("Look", "Alpha", "08:00"),
+  ])
+    == answer([
+      booked("Alpha", "Look", "T3", "08:00 08:20 08:30 08:50"),
+      oil,
+      booked("Alpha", "Bolts", "T2", "11:55 12:15 13:15 13:35"),
+    ])
+}
+
+test "a new fault breaks only the promise that's in its way" {
+  jobs = [job("Oil", "T1", 3, 60), job("Bolts", "T2", 3, 60), job("Fault", "T3", 1, 30)]
+  promised = [row("Oil", "Alpha", "07:15"), row("Bolts", "Alpha", "09:10")]
+  visits = [
+    booked("Alpha", "Fault", "T3", "07:15 07:35 08:05 08:25"),
+    booked("Alpha", "Bolts", "T2", "09:10 09:30 10:30 10:50"),
+    booked("Alpha", "Oil", "T1", "11:05 11:25 12:25 12:45"),
+  ]
+  expect replan("07:00", [crew("Alpha")], jobs, promised)
+    == answer(visits, [], [change("Alpha", "Oil", "07:15", "clash", "'Fault'")])
+}
+
+test "the weather and a shorter shift break promises" {
+  crews = [crew("Alpha"), crew("Bravo", end: "08:00")]
+  jobs = [job("Oil", "T1", 1, 60), job("Bolts", "T2", 2, 60)]
+  promised = [row("Bolts", "Bravo", "13:00"), row("Oil", "Alpha", "07:15")]
+  visits = [
+    booked("Alpha", "Oil", "T1", "09:40 10:00 11:00 11:20"),
+    booked("Alpha", "Bolts", "T2", "11:35 11:55 12:55 13:15"),
+  ]
+  changes = [change("Alpha", "Oil", "07:15", "weather"), change("Bravo", "Bolts", "13:00", "crew")]
+  expect replan("07:00", crews, jobs, promised, (9, 11)) == answer(visits, [], changes)
+}
+
+test "a crew finishes its begun visit, and sets out from that turbine" {
+  crews = [crew("Alpha", "'electrical'"), crew("Bravo", "'rope'")]
+  jobs = [
+    job("Oil", "T1", 4, 120),
+    job("Look", "T2", 4, 30),
+    job("Fault", "T1", 1, 30, "'electrical'"),
+    job("Blade", "T3", 1, 60, "'rope'"),
+  ]
+  promised = [row("Oil", "Alpha", "07:15"), row("Look", "Bravo", "07:15")]
+  visits = [
+    booked("Alpha", "Fault", "T1", "09:55 10:15 10:45 11:05"),
+    booked("Bravo", "Blade", "T3", "09:05 09:25 10:25 10:45"),
+  ]
+  expect replan("09:00", crews, jobs, promised, routes: "\{'from':'T2','to':'T3','minutes':5}")
+    == answer(visits, [
+      begun("Alpha", "Oil", "T1", "under_way"),
+      begun("Bravo", "Look", "T2", "past"),
+    ])
+}
+
+test "a crew is recalled, and a minute after it should have started down it's in danger" {
+  jobs = [job("Gearbox", "T1", 2, 300), job("Fault", "T2", 1, 30)]
+  recalled = begun("Alpha", "Gearbox", "T1", "recalled", at("09:40"))
+  expect replan("09:00", [crew("Alpha")], jobs, [row("Gearbox", "Alpha", "07:15")], (11, 13))
+    == answer([booked("Alpha", "Fault", "T2", "13:10 13:30 14:00 14:20")], [recalled])
+
+  promised = [recalled, row("Fault", "Alpha", "13:10")]
+  expect replan("09:41", [crew("Alpha"), crew("Bravo")], jobs, promised, (11, 13)) == answer(
+    [booked("Bravo", "Fault", "T2", "12:00 12:20 12:50 13:10")],
+    [begun("Alpha", "Gearbox", "T1", "in_danger")],
+    [change("Alpha", "Fault", "13:10", "clash", "'Gearbox'")],
+  )
+}
+
+test "a promise to an unknown crew is refused" {
+  expect replan(
+    "09:00",
+    [crew("Alpha")],
+    [job("Oil", "T1", 1, 60)],
+    [row("Oil", "Zulu", "10:00")],
+  ) fails InvalidRequest { message: `job "Oil" is promised to "Zulu", which isn't in crews` }
+}
