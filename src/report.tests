@@ -2,7 +2,7 @@ import ./crews { Crew }
 import ./forecast { Speed }
 import ./jobs { Stage }
 import ./planner { plan }
-import ./samples { calm_request, hourly, sample_crew, sample_job, sample_site }
+import ./samples { calm_request, hourly, promise, sample_crew, sample_job, sample_site }
 
 fn report_of(request: Request) -> Report { Report(request, plan(request)) }
 
@@ -89,4 +89,48 @@ test "an explanation dates the times that fall on another day" {
 test "a name can't add a line to the report" {
   jobs = [sample_job("booked\nname"), sample_job("refused\nname")]
   expect report_of(calm_request(3, [sample_crew("Ada")], jobs)).as_text().lines().size == 7
+}
+
+// Without a `now`, each of these jobs would be booked.
+test "with a now, an explanation says that it's about climbs from then on" {
+  storm: List<Speed?> = [5.0, 5.0, 5.0, 5.0, 20.0, 5.0, 5.0]
+  for (winds, now, expected) in [
+    (
+      storm[..4],
+      91,
+      "The work needs 60 min of wind under 10, "
+        + "and the forecast has no window that long for a climb from 1970-01-01 01:31 on.",
+    ),
+    (
+      storm[..],
+      91,
+      "The work would fit for a climb from 1970-01-01 01:31 on, "
+        + "but never right after the 30 min of wind under 10 that the climb needs.",
+    ),
+    (
+      storm[..4],
+      80,
+      "A crew that climbed at 1970-01-01 01:20 would finish at 02:50, "
+        + "with 10 of the 30 min that it needs to get down, because the forecast ends. "
+        + "No other start from 1970-01-01 01:20 on is safe either.",
+    ),
+    (
+      storm[..4],
+      55,
+      "For a climb from 1970-01-01 00:55 on, the weather first allows it at 1970-01-01 00:55, "
+        + "but no qualified crew that sets out no sooner than 1970-01-01 00:55 "
+        + "has a shift that covers a window and the trips out and back.",
+    ),
+  ] {
+    request = Request.new(hourly(winds), sample_site(), [sample_crew("Ada")], [sample_job("oil")])
+    expect report_of(request.as_of(now, [])).left_out[0].explanation == expected
+  }
+}
+
+test "a less urgent job that has begun isn't called as urgent" {
+  jobs = [sample_job("paint", priority: 4), sample_job("brake")]
+  request = calm_request(3, [sample_crew("Ada")], jobs).as_of(20, [promise("paint", "Ada", 10)])
+  expect report_of(request).left_out[0].explanation
+    == "Every opening from 1970-01-01 00:20 on clashes with work that has begun or is at least as urgent. "
+      + "The first, with Ada at 1970-01-01 00:20, clashes with: paint."
 }
