@@ -39,6 +39,15 @@ test "a job that's left out isn't an error" with scenarios {
   })
 }
 
+test "a crew in danger isn't an error" with scenarios {
+  with_tool(() => {
+    fields = `"now": "1970-01-01T02:50:00Z", `
+      + `"promised": [{"job": "gearbox", "crew": "Ada", "climb_at": "1970-01-01T02:00:00Z"}], "site":`
+    run = run_command("", input: sample_json.replace(`"site":`, fields))
+    expect run.exit_code == 0 and run.stdout.starts_with("IN DANGER:\n- Ada at T1 ")
+  })
+}
+
 test "a bad request exits with 1, and one that can't be read with 2" with scenarios {
   with_tool(() => {
     expect run_command("", input: sample_json.replace(`"to": "T1"`, `"to": "T7"`))

@@ -15,12 +15,15 @@ import ./timeline { Minute }
 
 // Visits are in order of crew and then time, and jobs that were left out in order of priority. The
 // last two lists are in the order of the jobs, and are only there if the request has a `now`.
-pub data Report is Json {
+pub data Report {
   booked: List<Booked>,
   left_out: List<LeftOut>,
   begun: List<BegunRow>?,
   changes: List<ChangeRow>?,
+  now: Stamp? = none,
 }
+
+pub Report is Json { skip now }
 
 pub data Booked {
   crew: Text,
@@ -40,13 +43,23 @@ pub data BegunRow {
   job: Text,
   turbine: Text,
   climb_at: Stamp,
-  status: Text,
+  status: StatusCode,
   descend_by: Stamp?,
 }
 
 pub BegunRow is Json { writes_null = true }
 
-pub data ChangeRow { crew: Text, job: Text, climb_at: Stamp, why: Text, clashes_with: List<Text> }
+pub type StatusCode = past | under_way | recalled | in_danger
+
+pub data ChangeRow {
+  crew: Text,
+  job: Text,
+  climb_at: Stamp,
+  why: BreachCode,
+  clashes_with: List<Text>,
+}
+
+pub type BreachCode = weather | crew | clash
 
 // `outcomes` has to be the plan for this request.
 pub fn Report.new(request: Request, outcomes: [Outcome]) -> Report {
@@ -88,6 +101,7 @@ pub fn Report.new(request: Request, outcomes: [Outcome]) -> Report {
   }
 
   if request.now is not none or not begun.is_empty() {
+    report.now = request.now.map(now => stamp(now))
     report.begun = begun
     report.changes = changes(request, outcomes).map(change => row_of(request, change))
   }
@@ -155,17 +169,17 @@ table code_of(reason: Reason) -> Str {
   :crowded_out(_, _)     => "crowded_out"
 }
 
-table status_code(status: Status) -> Str {
-  :past        => "past"
-  :under_way   => "under_way"
-  :recalled(_) => "recalled"
-  :in_danger   => "in_danger"
+table status_code(status: Status) -> StatusCode {
+  :past        => :past
+  :under_way   => :under_way
+  :recalled(_) => :recalled
+  :in_danger   => :in_danger
 }
 
-table breach_code(breach: Breach) -> Str {
-  :weather  => "weather"
-  :crew     => "crew"
-  :clash(_) => "clash"
+table breach_code(breach: Breach) -> BreachCode {
+  :weather  => :weather
+  :crew     => :crew
+  :clash(_) => :clash
 }
 
 fn explanation(request: Request, job: Job, reason: Reason) -> Text {
@@ -219,23 +233,76 @@ fn describe_crowding(request: Request, from_now: Str, opening: Booking, rivals: 
 
 pub fn Report.as_json(self) -> Text { json.pretty(json.encode(self)) + "\n" }
 
+// The crews that have to be called come first, where nobody can miss them.
 pub fn Report.as_text(self) -> Text {
+  parts = [
+    list_of("IN DANGER", @begun_lines([:in_danger])),
+    list_of("Recalled", @begun_lines([:recalled])),
+    @summary(),
+    @booked_table(),
+    list_of("Begun", @begun_lines([:under_way, :past])),
+    list_of("Broken promises", (@changes else []).map(row => @describe_change(row))),
+    list_of(
+      "Left out",
+      @left_out.map(row => "{row.job} (priority {row.priority}): {row.explanation}"),
+    ),
+  ]
+  parts.filter(part => not part.is_empty()).join("\n")
+}
+
+// Returns nothing if there are no lines.
+fn list_of(title: Str, lines: [Text]) -> Text {
+  if lines.is_empty() { return "" }
+  "{title}:\n" + lines.map(line => "- {printf.replace_control_chars(line)}\n").join("")
+}
+
+fn Report.summary(self) -> Text {
   total = @booked.size + @left_out.size
-  var text = "Booked {@booked.size} of {total.with_noun("job", "jobs")}. Times are in UTC.\n"
-  if not @booked.is_empty() {
-    header: List<Text> = [
-      "Crew", "Job", "Turbine", "Climb", "Work", "Descend", "Down", "Window closes",
-    ]
-    text.add("\n{unicode.format_table([header] + @booked.map(cells_of), [])}")
+  not_begun = if @now is some(now) { " not begun before {date_and_time(now)}" } else { "" }
+  "Booked {@booked.size} of {total.with_noun("job", "jobs")}{not_begun}. Times are in UTC.\n"
+}
+
+fn Report.booked_table(self) -> Text {
+  if @booked.is_empty() { return "" }
+  header: List<Text> = [
+    "Crew", "Job", "Turbine", "Climb", "Work", "Descend", "Down", "Window closes",
+  ]
+  unicode.format_table([header] + @booked.map(cells_of), [])
+}
+
+fn Report.begun_lines(self, statuses: [StatusCode]) -> List<Text> {
+  (@begun else []).filter(row => statuses.has(row.status)).map(describe_begun)
+}
+
+fn describe_begun(row: BegunRow) -> Text {
+  news: Text = match row.status {
+    :in_danger => "The forecast shows no safe way down."
+    :recalled => {
+      // An earlier descent may not be safe, so this doesn't say "by".
+      latest = row.descend_by else panic("a recalled crew has a time to start down")
+      "Start down at {date_and_time(latest)} UTC, the last safe time."
+    }
+    :under_way => "Under way, and the rest of it is safe."
+    :past => "Past, and taken to be down."
   }
 
-  if not @left_out.is_empty() { text.add("\nLeft out:\n") }
-  for row in @left_out {
-    line = "- {row.job} (priority {row.priority}): {row.explanation}"
-    text.add("{printf.replace_control_chars(line)}\n")
+  "{row.crew} at {row.turbine} ({row.job}, climbed {date_and_time(row.climb_at)}): {news}"
+}
+
+fn Report.describe_change(self, row: ChangeRow) -> Text {
+  why: Text = match row.why {
+    :weather => "The weather no longer allows it."
+    :crew => "The crew lacks a skill, or a shift that holds it and both trips."
+    :clash => "It clashes with: {row.clashes_with.join(", ")}."
   }
 
-  text
+  fate: Text = if @booked.first_where(visit => visit.job == row.job) is some(visit) {
+    "Moved to {visit.crew} at {date_and_time(visit.climb_at)}."
+  } else {
+    "Now left out."
+  }
+
+  "{row.job} ({row.crew} at {date_and_time(row.climb_at)}): {why} {fate}"
 }
 
 fn cells_of(row: Booked) -> List<Text> {

@@ -134,3 +134,71 @@ test "a less urgent job that has begun isn't called as urgent" {
     == "Every opening from 1970-01-01 00:20 on clashes with work that has begun or is at least as urgent. "
       + "The first, with Ada at 1970-01-01 00:20, clashes with: paint."
 }
+
+test "a replan opens with the crews in danger and those recalled, and ends with what changed" {
+  gentle = Stage { minutes: 30, wind_limit: 4.0 }
+  jobs = [
+    sample_job("done", "T3"),
+    sample_job("long", "T2", work: 300),
+    Job { ..sample_job("stuck"), descent: gentle },
+    sample_job("short", "T3", work: 10),
+    sample_job("stormy", "T3"),
+    Job { ..sample_job("blade", "T3"), skills: ["rope"] },
+    sample_job("held", "T2"),
+  ]
+  promises = [
+    promise("done", "Cy", -60),
+    promise("long", "Bo", 10),
+    promise("stuck", "Ada", 20),
+    promise("short", "Cy", 60),
+    promise("stormy", "Cy", 150),
+    promise("blade", "Bo", 600),
+    promise("held", "Ada", 400),
+  ]
+  forecast = hourly(List<Speed?>.filled_by(13, hour => if hour == 4 { 20.0 } else { 5.0 }))
+  crews = ["Ada", "Bo", "Cy"].map(name => sample_crew(name))
+  expect report_of(Request.new(forecast, sample_site(), crews, jobs).as_of(70, promises)).as_text()
+    == """
+      IN DANGER:
+      - Ada at T1 (stuck, climbed 1970-01-01 00:20): The forecast shows no safe way down.
+
+      Recalled:
+      - Bo at T2 (long, climbed 1970-01-01 00:10): Start down at 1970-01-01 02:30 UTC, the last safe time.
+
+      Booked 2 of 3 jobs not begun before 1970-01-01 01:10. Times are in UTC.
+
+      Crew  Job     Turbine  Climb             Work   Descend  Down   Window closes
+      Bo    held    T2       1970-01-01 06:10  06:40  07:40    08:10  12:00
+      Cy    stormy  T3       1970-01-01 05:00  05:30  06:30    07:00  12:00
+
+      Begun:
+      - Cy at T3 (done, climbed 1969-12-31 23:00): Past, and taken to be down.
+      - Cy at T3 (short, climbed 1970-01-01 01:00): Under way, and the rest of it is safe.
+
+      Broken promises:
+      - stormy (Cy at 1970-01-01 02:30): The weather no longer allows it. Moved to Cy at 1970-01-01 05:00.
+      - blade (Bo at 1970-01-01 10:00): The crew lacks a skill, or a shift that holds it and both trips. Now left out.
+      - held (Ada at 1970-01-01 06:40): It clashes with: stuck. Moved to Bo at 1970-01-01 06:10.
+
+      Left out:
+      - blade (priority 1): No one crew has every skill that it needs: rope.
+
+      """
+}
+
+test "a name can't add a line to a replan" {
+  jobs = [sample_job("begun\nname"), sample_job("broken\nname")]
+  promises =
+    jobs.map(job => promise(job.name, "A\nda", if job.name == jobs[0].name { 0 } else { 20 }))
+  request = calm_request(6, [sample_crew("A\nda")], jobs).as_of(10, promises)
+  expect report_of(request).as_text().lines().size == 10
+}
+
+test "a visit may be due down after the calendar ends" {
+  last = 4_223_371_679
+  request = calm_request(3, [sample_crew("Ada")], [sample_job("oil"), sample_job("paint")])
+  report =
+    report_of(request.as_of(last, [promise("oil", "Ada", last - 1), promise("paint", "Ada", last)]))
+  expect report.as_text().starts_with("IN DANGER:")
+    and report.as_json().contains(`"why": "weather"`)
+}
