@@ -1,12 +1,14 @@
 // Checks plans for small random farms against a slow model, which tries every minute. The model is
-// written from the spec and the README, and calls none of the planner's code.
+// written from the spec, the ticket and the README, and calls none of the planner's code.
 import random
 import ./crews { Crew, Shift }
 import ./forecast { Forecast, Reading, Speed }
 import ./jobs { Job, Stage }
-import ./planner { Outcome, Visit, plan }
+import ./planner { Outcome, Visit, changes, plan }
+import ./progress { Status }
+import ./promises { Breach, Change }
 import ./reasons { Reason }
-import ./request { Request }
+import ./request { Begun, Booking, Promise, Request }
 import ./site { Route, Site }
 
 const horizon = 70
@@ -14,7 +16,14 @@ const max_step = 6
 const usual_travel = 2
 const places: List<Text> = ["quay", "T1", "T2", "T3"]
 
-data Farm { readings: List<Reading>, routes: List<Route>, crews: List<Crew>, jobs: List<Job> }
+data Farm {
+  readings: List<Reading>,
+  routes: List<Route>,
+  crews: List<Crew>,
+  jobs: List<Job>,
+  now: Int? = none,
+  promises: List<Promise> = [],
+}
 
 // Readings are uneven and shuffled, shifts may overlap, and a detour may beat a direct route.
 fn random_farm(seed: u64) -> Farm {
@@ -75,6 +84,45 @@ fn random_stage(edit rng: random.Rng, longest: Int) -> Stage {
   Stage { minutes: 1 + rng.below(longest), wind_limit: F64(5 + rng.below(7)) }
 }
 
+// The promises mostly come from a real plan. Then the wind changes, and new jobs come in.
+fn random_replan(seed: u64) -> Farm {
+  var farm = random_farm(seed), rng = random.new(seed +% 1)
+  farm.promises = farm.promises_of(plan(farm.request())).filter(_ => rng.below(6) > 0)
+  for edit reading in farm.readings {
+    if rng.below(10) == 0 { reading.wind = F64(rng.below(13)) }
+  }
+
+  for i in 0..rng.below(6) { farm.jobs.push(random_job(edit rng, "new job {i}")) }
+  for job in farm.jobs {
+    if farm.promises.any(row => row.job == job.name) or rng.below(2) == 0 { continue }
+    crew = farm.crews[rng.below(farm.crews.size)].name
+    farm.promises.push(Promise { job: job.name, crew, climb_at: 2 * rng.below(25) })
+  }
+
+  rng.shuffle(edit farm.promises)
+  Farm { ..farm, now: rng.below(45) - 5 }
+}
+
+fn Farm.request(self) -> Request {
+  site = Site.new(places, usual_travel, @routes)
+  request = Request.new(Forecast.new(@readings, max_step), site, @crews, @jobs)
+  if @now is some(now) { request.as_of(now, @promises) } else { request }
+}
+
+fn Farm.promises_of(self, outcomes: [Outcome]) -> List<Promise> {
+  var rows = List<Promise>()
+  for index, outcome in outcomes {
+    :booked(visit) = outcome else continue
+    rows.push(Promise {
+      job: @jobs[index].name,
+      crew: @crews[visit.crew].name,
+      climb_at: visit.climb_at,
+    })
+  }
+
+  rows
+}
+
 fn Farm.is_calm(self, minute: Int, limit: F64) -> Bool {
   before = @readings.filter(r => r.at <= minute).max_by(r => r.at) else return false
   after = @readings.filter(r => r.at > minute).min_by(r => r.at) else return false
@@ -114,13 +162,94 @@ fn Farm.suits(self, crew: Crew, job: Job, start: Int) -> Bool {
     and @calm_stages(job, start) == [true, true, true]
 }
 
+// Returns the job's row, whether or not it has begun.
+fn Farm.row(self, index: Int) -> Booking? {
+  row = try @promises.first_where(each => each.job == @jobs[index].name)
+  Booking { crew: try @crews.find_where(crew => crew.name == row.crew), start: row.climb_at }
+}
+
+fn Farm.begun(self, index: Int) -> Begun? {
+  (row, now) = (try @row(index), try @now)
+  if row.start >= now { return none }
+  Begun { crew: row.crew, climb_at: row.start, status: @status(@jobs[index], row.start, now) }
+}
+
+fn Farm.status(self, job: Job, climb_at: Int, now: Int) -> Status {
+  planned = climb_at + length(job) - job.descent.minutes
+  if climb_at + length(job) <= now { return :past }
+  if @gets_down(job, climb_at, now, planned) { return :under_way }
+  for stop in reverse now..planned + 1 {
+    if @gets_down(job, climb_at, now, stop) { return :recalled(stop) }
+  }
+
+  :in_danger
+}
+
+// Follows a crew that starts down at `stop`, a minute at a time.
+fn Farm.gets_down(self, job: Job, climb_at: Int, now: Int, stop: Int) -> Bool {
+  for minute in now..stop + job.descent.minutes {
+    stage = if minute >= stop {
+      job.descent
+    } else if minute - climb_at < job.climb.minutes {
+      job.climb
+    } else {
+      job.work
+    }
+
+    if not @is_calm(minute, stage.wind_limit) { return false }
+  }
+
+  true
+}
+
+// The crew suits the job, and can be there if it sets out now.
+fn Farm.is_open(self, crew: Int, job: Job, start: Int) -> Bool {
+  now = @now else return @suits(@crews[crew], job, start)
+  start >= now and @crews[crew].shifts.any(shift => {
+    @suits(Crew { ..@crews[crew], shifts: [shift] }, job, start)
+      and now + @trip(@whereabouts(crew, shift, now), job.turbine) <= start
+  })
+}
+
+fn Farm.whereabouts(self, crew: Int, shift: Shift, now: Int) -> Text {
+  var visited = List<(Int, Int, Int)>()
+  for index, job in @jobs {
+    row = @row(index) else continue
+    if row.crew == crew and shift.start <= row.start < min(now, shift.end) {
+      visited.push((row.start, row.start + length(job), index))
+    }
+  }
+
+  if visited.max() is some(last) { @jobs[last.2].turbine } else { @crews[crew].base }
+}
+
+// Returns why the job's promise has to be broken, given the other outcomes.
+fn Farm.breach(self, outcomes: [Outcome], index: Int, row: Booking) -> Breach? {
+  job = @jobs[index]
+  if @calm_stages(job, row.start).has(false) { return :weather }
+  if not @suits(@crews[row.crew], job, row.start) { return :crew }
+  rivals = @obstacles(outcomes, index, row.crew, row.start).filter(other => {
+    :booked(visit) = outcomes[other] else return true
+    if @jobs[other].priority != job.priority { return @jobs[other].priority < job.priority }
+    is_kept = @row(other) == Booking { crew: visit.crew, start: visit.climb_at }
+    is_kept and (visit.climb_at, other) < (row.start, index)
+  })
+
+  if rivals.is_empty() { none } else { :clash(rivals.map(rival => Size(rival))) }
+}
+
 // Returns the other jobs whose visits leave no room for this one.
 fn Farm.obstacles(self, outcomes: [Outcome], index: Int, crew: Int, start: Int) -> List<Int> {
   job = @jobs[index]
   var found = List<Int>()
   for other, outcome in outcomes {
-    :booked(visit) = outcome else continue
     turbine = @jobs[other].turbine
+    if outcome is :begun(held) and (held.crew == crew or turbine == job.turbine) {
+      time_after = start - held.climb_at - length(@jobs[other])
+      if held.status == :in_danger or time_after < @trip(turbine, job.turbine) { found.push(other) }
+    }
+
+    :booked(visit) = outcome else continue
     if other == index or (visit.crew != crew and turbine != job.turbine) { continue }
     time_between = max(start - visit.down_at, visit.climb_at - start - length(job))
     if time_between < @trip(turbine, job.turbine) { found.push(other) }
@@ -129,20 +258,35 @@ fn Farm.obstacles(self, outcomes: [Outcome], index: Int, crew: Int, start: Int) 
   found
 }
 
+// Returns those of them that this job has to give way to.
+fn Farm.rivals(self, outcomes: [Outcome], index: Int, crew: Int, start: Int) -> List<Int> {
+  @obstacles(outcomes, index, crew, start)
+    .filter(other => outcomes[other] is :begun(_) or @jobs[other].priority <= @jobs[index].priority)
+}
+
+// Returns the climbs that a reason considers.
+fn Farm.starts(self) -> List<Int> {
+  List.filled_by(horizon + 5, i => i - 5).filter(start => start >= (@now else start))
+}
+
 // Returns the name of the outcome that the job should have, and its start if it should be booked.
 fn Farm.expected(self, outcomes: [Outcome], index: Int) -> (Text, Int?) {
   job = @jobs[index]
+  if @begun(index) is not none { return ("begun", none) }
+  if @row(index) is some(row) and @breach(outcomes, index, row) is none {
+    return ("booked", row.start)
+  }
+
   var has_opening = false
   for start in 0..horizon {
-    for position, crew in @crews {
-      if not @suits(crew, job, start) { continue }
+    for crew in 0..@crews.size {
+      if not @is_open(crew, job, start) { continue }
       has_opening = true
-      obstacles = @obstacles(outcomes, index, position, start)
-      if obstacles.all(other => @jobs[other].priority > job.priority) { return ("booked", start) }
+      if @rivals(outcomes, index, crew, start) == [] { return ("booked", start) }
     }
   }
 
-  weather = List.filled_by(horizon + 5, i => @calm_stages(job, i - 5))
+  weather = @starts().map(start => @calm_stages(job, start))
   if has_opening { return ("crowded out", none) }
   if not @crews.any(crew => has_skills(crew, job)) { return ("skills", none) }
   if weather.has([true, true, true]) { return ("shifts", none) }
@@ -150,12 +294,28 @@ fn Farm.expected(self, outcomes: [Outcome], index: Int) -> (Text, Int?) {
   if weather.any(calm => calm[1]) { ("climb", none) } else { ("work", none) }
 }
 
-// Books the jobs by priority and then as listed, with no search.
+// Books the jobs by priority, with promises first and then as listed, with no search.
 fn Farm.usual_plan(self) -> List<Outcome> {
   // Any reason will do here, since only the visits are compared.
   var outcomes = List<Outcome>.filled(@jobs.size, :left_out(:no_qualified_crew))
+  for index, edit outcome in outcomes {
+    if @begun(index) is some(visit) { outcome = :begun(visit) }
+  }
+
   for priority in 1..=3 {
+    for climb_at in 0..horizon {
+      for index, job in @jobs {
+        if job.priority != priority or outcomes[index] is :begun(_) { continue }
+        if @row(index) is some(row)
+            and row.start == climb_at
+            and @breach(outcomes, index, row) is none {
+          outcomes[index] = :booked(@visit(job, row.crew, climb_at))
+        }
+      }
+    }
+
     for index, job in @jobs {
+      if outcomes[index] is not :left_out(_) { continue }
       if job.priority == priority and @usual_visit(outcomes, index) is some(visit) {
         outcomes[index] = :booked(visit)
       }
@@ -171,7 +331,7 @@ fn Farm.usual_visit(self, outcomes: [Outcome], index: Int) -> Visit? {
     List<Size>.filled_by(@crews.size, crew => crew).sorted_by(crew => @crews[crew].skills.size)
   for climb_at in 0..horizon {
     for crew in crews {
-      if not @suits(@crews[crew], job, climb_at) { continue }
+      if not @is_open(crew, job, climb_at) { continue }
       if @obstacles(outcomes, index, crew, climb_at) == [] { return @visit(job, crew, climb_at) }
     }
   }
@@ -210,7 +370,8 @@ fn visits(outcomes: [Outcome]) -> List<Visit?> {
 // Checks the times and the jobs that a reason names.
 fn Farm.check_details(self, outcomes: [Outcome], index: Int, reason: Reason) {
   job = @jobs[index]
-  starts = List.filled_by(horizon, start => start)
+  starts = @starts()
+  crews = List.filled_by(@crews.size, crew => crew)
   match reason {
     :no_time_to_descend(miss) => {
       expect miss.start
@@ -223,11 +384,10 @@ fn Farm.check_details(self, outcomes: [Outcome], index: Int, reason: Reason) {
     }
     :crowded_out(opening, rivals) => {
       expect opening.start
-        == starts.first_where(start => @crews.any(crew => @suits(crew, job, start)))
-      expect @suits(@crews[opening.crew], job, opening.start)
-      in_the_way = @obstacles(outcomes, index, opening.crew, opening.start)
+        == starts.first_where(start => crews.any(crew => @is_open(crew, job, start)))
+      expect @is_open(opening.crew, job, opening.start)
       expect rivals.map(rival => Int(rival))
-        == in_the_way.filter(other => @jobs[other].priority <= job.priority)
+        == @rivals(outcomes, index, opening.crew, opening.start)
     }
     else => {}
   }
@@ -247,17 +407,21 @@ fn summary(outcome: Outcome) -> (Text, Int?) {
 }
 
 // Returns the names of the plan's outcomes, and one more if the search changed the plan.
-fn check_farm(seed: u64) -> List<Text> {
-  farm = random_farm(seed)
-  forecast = Forecast.new(farm.readings, max_step)
-  site = Site.new(places, usual_travel, farm.routes)
-  outcomes = plan(Request.new(forecast, site, farm.crews, farm.jobs))
+fn check_farm(farm: Farm) -> List<Text> {
+  outcomes = plan(farm.request())
   expect outcomes.size == farm.jobs.size
   for index, outcome in outcomes {
     expect summary(outcome) == farm.expected(outcomes, index)
     if outcome is :left_out(reason) { farm.check_details(outcomes, index, reason) }
+    if outcome is :begun(visit) { expect visit == farm.begun(index) }
     :booked(visit) = outcome else continue
     job = farm.jobs[index]
+    if farm.row(index) is some(row) and farm.breach(outcomes, index, row) is none {
+      expect visit.crew == row.crew
+    } else {
+      expect farm.is_open(visit.crew, job, visit.climb_at)
+    }
+
     expect visit == farm.visit(job, visit.crew, visit.climb_at)
     expect farm.suits(farm.crews[visit.crew], job, visit.climb_at)
     expect farm.obstacles(outcomes, index, visit.crew, visit.climb_at) == []
@@ -273,12 +437,38 @@ fn check_farm(seed: u64) -> List<Text> {
   names
 }
 
-test "a plan agrees with the model" (seed: u64) { _ = check_farm(seed) }
+test "a plan agrees with the model" (seed: u64) { _ = check_farm(random_farm(seed)) }
 
 test "the random farms reach every kind of outcome, and a plan that the search improves" {
   var seen = Set<Text>()
-  for seed in 0..200 { seen.extend(check_farm(u64(seed))) }
+  for seed in 0..200 { seen.extend(check_farm(random_farm(u64(seed)))) }
   expect seen.size == 8
+}
+
+// Also returns the names of the statuses and the breaches.
+fn check_replan(farm: Farm) -> List<Text> {
+  outcomes = plan(farm.request())
+  var names = check_farm(farm), broken = List<Change>()
+  for job, outcome in outcomes {
+    if outcome is :begun(visit) {
+      names.push("{visit.status}".cut('(').0)
+    } else if farm.row(job) is some(promised)
+        and farm.breach(outcomes, job, promised) is some(why) {
+      broken.push(Change { job, promised, why })
+      names.push("{why}".cut('(').0)
+    }
+  }
+
+  expect changes(farm.request(), outcomes) == broken
+  names
+}
+
+test "a replan agrees with the model" (seed: u64) { _ = check_replan(random_replan(seed)) }
+
+test "the random replans reach every kind of outcome, status and breach" {
+  var seen = Set<Text>()
+  for seed in 0..300 { seen.extend(check_replan(random_replan(u64(seed)))) }
+  expect seen.size == 9 + 4 + 3
 }
 
 // Returns when each job starts, if only those of this priority or a more urgent one are asked for.
@@ -302,6 +492,48 @@ test "less urgent jobs make no difference to whether or when a job is booked" (s
     alone = farm.starts_through(priority)
     for job in farm.jobs {
       if job.priority <= priority { expect among_all.get(job.name) == alone.get(job.name) }
+    }
+  }
+}
+
+test "less urgent jobs that haven't begun break no promise, and move no job" (seed: u64) {
+  var farm = random_replan(seed), rng = random.new(seed)
+  for i in 0..6 { farm.jobs.push(random_job(edit rng, "extra job {i}")) }
+  among_all = farm.promises_of(plan(farm.request()))
+  for priority in 1..=2 {
+    var fewer = Farm { ..farm, jobs: [], promises: [] }
+    for index, job in farm.jobs {
+      if job.priority > priority and farm.begun(index) is none { continue }
+      fewer.jobs.push(job)
+      fewer.promises.extend(farm.promises.filter(row => row.job == job.name))
+    }
+
+    alone = fewer.promises_of(plan(fewer.request()))
+    for job in fewer.jobs {
+      before = alone.first_where(row => row.job == job.name)
+      after = among_all.first_where(row => row.job == job.name)
+      expect after?.climb_at == before?.climb_at
+      if before is some(visit) and farm.promises.has(visit) { expect after == before }
+    }
+  }
+}
+
+test "a plan that's fed back keeps every visit and adds none, whatever now is" (seed: u64) {
+  var farm = random_farm(seed), rng = random.new(seed)
+  for i in 0..rng.below(12) { farm.jobs.push(random_job(edit rng, "extra job {i}")) }
+  first = plan(farm.request())
+  farm.promises = farm.promises_of(first)
+  for now in -1..horizon + 1 {
+    request = Farm { ..farm, now }.request()
+    second = plan(request)
+    expect changes(request, second) == []
+    for index, outcome in first {
+      if outcome is :booked(visit) and visit.climb_at < now {
+        status: Status = if visit.down_at <= now { :past } else { :under_way }
+        expect second[index] == :begun(Begun { crew: visit.crew, climb_at: visit.climb_at, status })
+      } else {
+        expect second[index] == outcome or (second[index], outcome) is (:left_out(_), :left_out(_))
+      }
     }
   }
 }
