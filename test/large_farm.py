@@ -82,33 +82,38 @@ def travel(a, b):
     return 0 if a == b else routes.get((a, b), routes.get((b, a), USUAL_TRAVEL))
 
 
-assert sorted(row["job"] for row in plan["booked"] + plan["left_out"]) == sorted(jobs)
+def check(plan):
+    rows = plan["booked"] + plan["left_out"] + plan.get("begun", [])
+    assert sorted(row["job"] for row in rows) == sorted(jobs)
+
+    visits = []
+    for row in plan["booked"]:
+        job = jobs[row["job"]]
+        times = [minute_of(row[key]) for key in ("climb_at", "work_at", "descend_at", "down_at")]
+        for name, start, end in zip(("climb", "work", "descent"), times, times[1:]):
+            assert end - start == job[name]["minutes"], row
+            for at in range(start - start % STEP, end + STEP, STEP):
+                assert at in winds and winds[at] < job[name]["wind_limit"], row
+
+        closes, limit = minute_of(row["window_closes"]), job["descent"]["wind_limit"]
+        last_calm = times[2] - times[2] % STEP
+        while winds.get(last_calm + STEP, limit) < limit:
+            last_calm += STEP
+        assert closes == last_calm, row
+
+        trip = travel("T0", job["turbine"])
+        assert any(start + trip <= times[0] and times[3] + trip <= end for start, end in shifts), row
+        assert set(job["skills"]) <= set(skills[row["crew"]]), row
+        visits.append((times[0], times[3], row["crew"], job["turbine"]))
+
+    for first, second in itertools.combinations(sorted(visits), 2):
+        (_, down, crew, turbine), (up, _, next_crew, next_turbine) = first, second
+        if crew == next_crew or turbine == next_turbine:
+            assert up - down >= travel(turbine, next_turbine), (first, second)
+
+
+check(plan)
 assert len(plan["booked"]) > JOBS / 2 and plan["left_out"]
-
-visits = []
-for row in plan["booked"]:
-    job = jobs[row["job"]]
-    times = [minute_of(row[key]) for key in ("climb_at", "work_at", "descend_at", "down_at")]
-    for name, start, end in zip(("climb", "work", "descent"), times, times[1:]):
-        assert end - start == job[name]["minutes"], row
-        for at in range(start - start % STEP, end + STEP, STEP):
-            assert at in winds and winds[at] < job[name]["wind_limit"], row
-
-    closes, limit = minute_of(row["window_closes"]), job["descent"]["wind_limit"]
-    last_calm = times[2] - times[2] % STEP
-    while winds.get(last_calm + STEP, limit) < limit:
-        last_calm += STEP
-    assert closes == last_calm, row
-
-    trip = travel("T0", job["turbine"])
-    assert any(start + trip <= times[0] and times[3] + trip <= end for start, end in shifts), row
-    assert set(job["skills"]) <= set(skills[row["crew"]]), row
-    visits.append((times[0], times[3], row["crew"], job["turbine"]))
-
-for first, second in itertools.combinations(sorted(visits), 2):
-    (_, down, crew, turbine), (up, _, next_crew, next_turbine) = first, second
-    if crew == next_crew or turbine == next_turbine:
-        assert up - down >= travel(turbine, next_turbine), (first, second)
 
 # The least urgent jobs make no difference to the others' starts.
 urgent = {name for name, job in jobs.items() if job["priority"] < 4}
@@ -116,3 +121,35 @@ alone = plan_of({**request, "jobs": [job for job in request["jobs"] if job["name
 assert {row["job"]: row["climb_at"] for row in alone["booked"]} == {
     row["job"]: row["climb_at"] for row in plan["booked"] if row["job"] in urgent
 }
+
+# Fed back in the middle of a shift, the plan keeps every visit.
+NOW = next(
+    minute_of(row["work_at"]) for row in plan["booked"] if minute_of(row["climb_at"]) > 3 * 1440
+)
+request.update(now=stamp(NOW), promised=plan["booked"])
+ahead = [row for row in plan["booked"] if minute_of(row["climb_at"]) >= NOW]
+same = plan_of(request)
+check(same)
+assert same["booked"] == ahead and same["changes"] == []
+assert {row["status"] for row in same["begun"]} == {"past", "under_way"}
+
+# Then a gust is forecast, and a fault is found.
+winds[NOW - NOW % STEP + 4 * STEP] = 30
+jobs["fault"] = {**jobs["job 0"], "priority": 1}
+request["forecast"]["readings"] = [{"at": stamp(at), "wind": wind} for at, wind in winds.items()]
+request["jobs"].append({"name": "fault", **jobs["fault"]})
+replan = plan_of(request)
+check(replan)
+assert {row["status"] for row in replan["begun"]} >= {"recalled", "in_danger"}
+
+given = {(row["job"], row["crew"], row["climb_at"]) for row in replan["booked"]}
+broken = {row["job"] for row in replan["changes"]}
+for row in ahead:
+    assert ((row["job"], row["crew"], row["climb_at"]) in given) != (row["job"] in broken), row
+
+due_down = {row["job"]: minute_of(row["down_at"]) for row in plan["booked"]}
+for held, row in itertools.product(replan["begun"], replan["booked"]):
+    if held["crew"] == row["crew"] or held["turbine"] == row["turbine"]:
+        free_at = due_down[held["job"]] + travel(held["turbine"], row["turbine"])
+        assert held["status"] != "in_danger", (held, row)
+        assert minute_of(row["climb_at"]) >= max(NOW, free_at), (held, row)
