@@ -139,7 +139,8 @@ pub fn Openings.rebook(
       }
     }
 
-    bookings = @book_remaining(keep_promises(@request, bookings, priority), priority, preferences)
+    if @request.now is not none { bookings = keep_promises(@request, bookings, priority) }
+    bookings = @book_remaining(bookings, priority, preferences)
     done = priority
   }
 
@@ -152,7 +153,12 @@ pub fn next_priority(request: Request, after: Int) -> Priority? {
     if job.priority > after { result is some(next) and next <= job.priority }
   }
 
-  request.jobs.map(job => job.priority).filter(priority => priority > after).min()
+  var next: Priority? = none
+  for job in request.jobs {
+    if job.priority > after { next = min(job.priority, next else job.priority) }
+  }
+
+  next
 }
 
 // Keeps the more urgent bookings and this priority's kept promises, and books its other jobs
@@ -182,7 +188,11 @@ pub fn Openings.book_remaining(
 
   var bookings = List<Booking?>.filled_by(
     earlier.size,
-    job => if is_settled(@request, earlier, job, priority) { earlier[job] } else { none },
+    job => if earlier[job] is none or is_settled(@request, earlier, job, priority) {
+      earlier[job]
+    } else {
+      none
+    },
   )
   order = turn_order(@request, bookings, priority, preferences.job_boosts)
   for turn, job in order {
@@ -229,7 +239,7 @@ fn turn_order(request: Request, bookings: [Booking?], priority: Int, boosts: [In
 
   List<Size>
     .filled_by(request.jobs.size, job => job)
-    .filter(job => request.jobs[job].priority == priority and bookings[job] is none)
+    .filter(job => bookings[job] is none and request.jobs[job].priority == priority)
     .sorted_by(job => -boosts[job])
 }
 
@@ -297,6 +307,7 @@ fn blocked_starts(request: Request, bookings: [Booking?], job: Size) -> List<Lis
     }
   }
 
+  if request.now is none { return blocked }
   for rival, row in request.begun {
     visit = row else continue
     span = held_starts(request, job, rival, visit)
