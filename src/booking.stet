@@ -5,8 +5,8 @@ import ./jobs { Priority }
 import ./promises { keep_promises }
 import ./request { Booking, Request }
 import ./rules {
-  agree_through, clash, honors_promise, is_fair_through, is_free, is_held, is_kept, is_kept_before,
-  is_opening, is_sound, spares_promises,
+  agree_through, clash, honors_promise, is_fair_through, is_free, is_held_by, is_obstacle, is_kept,
+  is_kept_before, is_opening, is_sound, spares_promises,
 }
 import ./timeline { Minute, Span, Times, covers }
 
@@ -280,9 +280,7 @@ fn Openings.earliest_booking(self, bookings: [Booking?], job: Size, crew_costs: 
 }
 
 spec fn is_blocked(request: Request, bookings: [Booking?], job: Int, booking: Booking) -> Bool {
-  is_held(request, job, booking) or any rival in 0..bookings.size {
-    bookings[rival] is some(theirs) and clash(request, job, booking, rival, theirs)
-  }
+  any rival in 0..bookings.size { is_obstacle(request, bookings, job, booking, rival) }
 }
 
 // Returns, for each crew, the starts at which it can't do the job because of the begun visits and
@@ -298,6 +296,15 @@ fn blocked_starts(request: Request, bookings: [Booking?], job: Size) -> List<Lis
 
   var blocked = List.filled(request.crews.size, List<Span>())
   for rival, booking in bookings {
+    invariant blocked.size == request.crews.size and every crew in 0..blocked.size {
+      every start: Minute {
+        covers(blocked[crew], start) == any done in 0..rival {
+          bookings[done] is some(theirs)
+            and clash(request, job, Booking { crew, start }, done, theirs)
+        }
+      }
+    }
+
     theirs = booking else continue
     span = clashing_starts(request, job, rival, theirs.start)
     if request.jobs[rival].turbine == request.jobs[job].turbine {
@@ -308,7 +315,16 @@ fn blocked_starts(request: Request, bookings: [Booking?], job: Size) -> List<Lis
   }
 
   if request.now is none { return blocked }
+  spec booked = blocked
   for rival, row in request.begun {
+    invariant blocked.size == request.crews.size and every crew in 0..blocked.size {
+      every start: Minute {
+        covers(blocked[crew], start)
+          == (covers(booked[crew], start)
+            or any done in 0..rival { is_held_by(request, job, Booking { crew, start }, done) })
+      }
+    }
+
     visit = row else continue
     span = held_starts(request, job, rival, visit)
     if request.jobs[rival].turbine == request.jobs[job].turbine {

@@ -36,6 +36,10 @@ pub fn obstacles(
 
   var found = List<Size>()
   for rival in 0..bookings.size {
+    invariant every other: Size {
+      found.has(other) == (other < rival and is_obstacle(request, bookings, job, booking, other))
+    }
+
     if stands_in_the_way(request, bookings, job, booking, rival) { found.push(rival) }
   }
 

@@ -3,7 +3,9 @@ import ./booking { Openings }
 import ./forecast { Forecast, calm_is_harmless }
 import ./jobs { Job }
 import ./progress { is_borne_out, is_true_status, status_is_borne_out }
-import ./promises { Change, broken_promises, is_true_breach, lists_breaches }
+import ./promises {
+  Change, accounts_for_promises, broken_promises, honored_or_listed, lists_breaches,
+}
 import ./reasons { Reason, explain, is_true }
 import ./request { Begun, Booking, Request }
 import ./rules { honors_promise, is_served_fairly, is_sound, settles_ties_well }
@@ -105,19 +107,13 @@ pub fn changes(request: Request, outcomes: [Outcome]) -> List<Change> {
 }
 
 // Each promise is either kept exactly, or listed as it was made, with a true reason.
-pub proof fn promises_are_accounted_for(request: Request, outcomes: [Outcome], listed: [Change]) {
-  require outcomes == plan(request), listed == changes(request, outcomes)
-  claim every job in 0..request.jobs.size {
-    if request.promised[job] is some(promise) {
-      (outcomes[job] is :booked(visit)
-          and (visit.crew, visit.climb_at) == (promise.crew, promise.start))
-        != any change in listed { change.job == job }
-    }
+pub proof fn promises_are_accounted_for(request: Request) {
+  claim if plan(request) returns outcomes and changes(request, outcomes) returns listed {
+    accounts_for_promises(request, bookings_of(outcomes), listed)
   }
 
-  claim every change in listed {
-    is_true_breach(change.why, request, bookings_of(outcomes), change.job)
-      and request.promised[change.job] == change.promised
+  if plan(request) returns outcomes and changes(request, outcomes) returns listed {
+    honored_or_listed(request, bookings_of(outcomes), listed)
   }
 }
 

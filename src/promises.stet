@@ -2,7 +2,7 @@
 import ./clashes { obstacles }
 import ./request { Booking, Request }
 import ./rules {
-  breaks_promise, can_be_kept, honors_promise, is_fair_through, is_kept, is_workable,
+  breaks_promise, can_be_kept, honors_promise, is_fair_through, is_kept, is_sound, is_workable,
   outranks_promise,
 }
 
@@ -137,4 +137,29 @@ pub fn broken_promises(request: Request, bookings: [Booking?]) -> List<Change> {
   }
 
   changes
+}
+
+// The changes are true, and they're just the promises that aren't kept exactly.
+pub spec fn accounts_for_promises(
+  request: Request,
+  bookings: [Booking?],
+  changes: [Change],
+) -> Bool {
+  lists_breaches(changes, request, bookings) and every job in 0..request.jobs.size {
+    if request.promised[job] is not none {
+      is_kept(request, bookings, job) != any change in changes { change.job == job }
+    }
+  }
+}
+
+pub proof fn honored_or_listed(request: Request, bookings: [Booking?], changes: [Change]) {
+  require is_sound(request, bookings), lists_breaches(changes, request, bookings)
+  require every job in 0..bookings.size { honors_promise(request, bookings, job) }
+  claim accounts_for_promises(request, bookings, changes)
+
+  prove every job in 0..bookings.size {
+    if is_kept(request, bookings, job) { can_be_kept(request, bookings, job) }
+  }
+
+  prove every change in changes { not can_be_kept(request, bookings, change.job) }
 }

@@ -9,7 +9,7 @@ import ./planner { Outcome, changes }
 import ./progress { Status }
 import ./promises { Breach, Change }
 import ./reasons { NearMiss, Reason }
-import ./request { Booking, Request }
+import ./request { Begun, Booking, Request }
 import ./stamps { Stamp }
 import ./timeline { Minute }
 
@@ -69,9 +69,23 @@ pub fn Report.new(request: Request, outcomes: [Outcome]) -> Report {
     result.shows(request, request.jobs[index], outcomes[index])
   }
 
+  claim if request.now is not none and changes(request, outcomes) returns listed {
+    result.changes is some(rows)
+      and rows.size == listed.size
+      and every i in 0..rows.size { rows[i].shows(request, listed[i]) }
+  }
+
   var report = Report { booked: [], left_out: [], begun: none, changes: none }
   var begun = List<BegunRow>()
   for index, job in request.jobs {
+    invariant every done in 0..index {
+      if outcomes[done] is :begun(visit) {
+        any row in begun { row.shows(request, request.jobs[done], visit) }
+      } else {
+        report.shows(request, request.jobs[done], outcomes[done])
+      }
+    }
+
     match outcomes[index] {
       :booked(visit) => report.booked.push(Booked {
         crew: request.crews[visit.crew].name,
@@ -126,21 +140,34 @@ pub spec fn Report.shows(self, request: Request, job: Job, outcome: Outcome) -> 
     :left_out(reason) => any row in @left_out {
       row.job == job.name and row.priority == job.priority and row.reason == code_of(reason)
     }
-    :begun(visit) => @begun is some(rows) and any row in rows {
-      (row.job, row.turbine) == (job.name, job.turbine)
-        and request.crews.get(visit.crew)?.name == row.crew
-        and row.climb_at.minute == visit.climb_at
-        and row.status == status_code(visit.status)
-        and if visit.status is :recalled(by) {
-          row.descend_by?.minute == by
-        } else {
-          row.descend_by is none
-        }
-    }
+    :begun(visit) => @begun is some(rows) and any row in rows { row.shows(request, job, visit) }
   }
 }
 
+spec fn BegunRow.shows(self, request: Request, job: Job, visit: Begun) -> Bool {
+  (@job, @turbine) == (job.name, job.turbine)
+    and request.crews.get(visit.crew)?.name == @crew
+    and @climb_at.minute == visit.climb_at
+    and @status == status_code(visit.status)
+    and if visit.status is :recalled(by) { @descend_by?.minute == by } else { @descend_by is none }
+}
+
+spec fn ChangeRow.shows(self, request: Request, change: Change) -> Bool {
+  request.jobs.get(change.job)?.name == @job
+    and request.crews.get(change.promised.crew)?.name == @crew
+    and @climb_at.minute == change.promised.start
+    and @why == breach_code(change.why)
+    and if change.why is :clash(rivals) {
+      @clashes_with.size == rivals.size
+        and every i in 0..rivals.size { request.jobs.get(rivals[i])?.name == @clashes_with[i] }
+    } else {
+      @clashes_with.is_empty()
+    }
+}
+
 fn row_of(request: Request, change: Change) -> ChangeRow {
+  claim result.shows(request, change)
+
   ChangeRow {
     crew: request.crews[change.promised.crew].name,
     job: request.jobs[change.job].name,

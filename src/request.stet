@@ -199,6 +199,18 @@ pub fn Request.origin(self, crew: Size, shift: Shift) -> Text {
 
   var last: Size? = none, latest = (Int(shift.start), 0)
   for job, row in @begun {
+    invariant if last is some(held) {
+      held < job and @climbed_in(held, crew, shift) == latest.0
+    } else {
+      latest == (shift.start, 0)
+    }
+
+    invariant every done in 0..job {
+      if @climbed_in(done, crew, shift) is some(climb_at) {
+        last is not none and climb_at <= latest.0
+      }
+    }
+
     visit = row else continue
     rank = (Int(visit.climb_at), @jobs[job].minutes())
     if visit.crew == crew and latest <= rank and visit.climb_at < shift.end {
