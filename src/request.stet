@@ -135,7 +135,7 @@ pub fn Request.as_of(take self, now: Minute, promises: [Promise]) -> Request fai
 }
 
 // The job's promise, whether or not it has begun.
-spec fn Request.row(self, job: Int) -> Booking? {
+pub spec fn Request.row(self, job: Int) -> Booking? {
   if not (0 <= job < @jobs.size) { return none }
   visit = @begun[job] else return @promised[job]
   Booking { crew: visit.crew, start: visit.climb_at }
