@@ -88,6 +88,8 @@ pub proof fn status_is_borne_out(
   claim is_borne_out(status, job, forecast, climb_at, now)
 
   if status is :past | :in_danger { return }
+
+  // What's left of each stage is calm throughout, and so meets no harmful weather.
   work_at = climb_at + job.climb.minutes
   descend_at = if status is :recalled(by) { by } else { work_at + job.work.minutes }
   down_at = descend_at + job.descent.minutes

@@ -167,7 +167,6 @@ fn Request.rows_by_job(self, promises: [Promise]) -> List<Booking?> fails Promis
 
   var rows = List<Booking?>.filled(@jobs.size, none)
   for done, promise in promises {
-    invariant rows.size == @jobs.size and @can_promise(promises[..done])
     invariant every job in 0..rows.size { @is_promised(promises[..done], job, rows[job]) }
 
     job = @jobs.find_where(each => each.name == promise.job)

@@ -76,35 +76,8 @@ proof fn is_kept_through(
 
   if priority == 0 { return }
   is_kept_through(first, before, later, after, priority - 1)
-  prove every job in 0..after.size {
-    if later.jobs[job].priority == priority and later.promised[job] is some(promise) {
-      is_workable(later, job, promise) and not is_held(later, job, promise)
-    }
-  }
 
   prove every job in 0..after.size {
     if later.jobs[job].priority == priority { can_be_kept(later, after, job) }
-  }
-
-  prove every job in 0..after.size {
-    if later.jobs[job].priority <= priority and later.promised[job] is not none {
-      after[job] == later.promised[job]
-    }
-  }
-
-  prove every job in 0..after.size {
-    if later.promised[job] is none and after[job] is some(booking) {
-      before[job] is none and is_free(first, job, booking)
-    }
-  }
-
-  prove every job in 0..after.size {
-    if later.promised[job] is none and after[job] is some(booking) {
-      every rival in 0..after.size {
-        if later.jobs[rival].priority <= priority and before[rival] is some(theirs) {
-          not clash(first, job, booking, rival, theirs)
-        }
-      }
-    }
   }
 }
