@@ -2,7 +2,7 @@
 
 A Stet library that fits wind turbine jobs and crews into a forecast's calm spells, always leaving
 time to climb back down, and a small command that drives it. Each job is either booked or left out
-with a reason.
+with a reason. During the day it can replan, keeping promises and calling crews down.
 
 ## The command
 Build it with `stet build`, and try the demo:
@@ -27,8 +27,8 @@ Left out:
 has begun. It doesn't say that the crew could come down earlier, or work for longer.
 
 Add `--json` for the same plan as JSON. With no file, it reads standard input. It exits with 0 for
-any plan, even one that leaves jobs out, 1 for a bad request, 2 for a bad option or a file that
-can't be read, and 3 if output was lost.
+any plan, even one that leaves jobs out or has a crew in danger, 1 for a bad request, 2 for a bad
+option or a file that can't be read, and 3 if output was lost.
 
 A request is JSON, like [demo/farm.json](demo/farm.json). Times are RFC 3339 on a whole minute, with
 any offset. Use one unit and one measure for all winds and limits, such as hub-height gusts in m/s.
@@ -42,14 +42,86 @@ any offset. Use one unit and one measure for all winds and limits, such as hub-h
 | `site.routes` | Optional: `from`, `to` and `minutes`, the same in both directions |
 | `crews` | `name`, `base`, optional `skills`, and `shifts`, each with a `start` and an `end` |
 | `jobs` | `name`, `turbine`, `priority` (1 is the most urgent), optional `skills`, and `climb`, `work` and `descent`, each with `minutes` and a `wind_limit` |
+| `now` | Optional: the time to replan from |
+| `promised` | Optional, and only with `now`: `job`, `crew` and `climb_at`, in at most one row for each job |
+
+## Replanning
+To replan, add `now`, and paste the last plan's `booked` and `begun` rows into `promised`. Their
+other fields are ignored. With these lines at the top of the demo's request:
+
+```json
+"now": "2027-03-01T09:00:00Z",
+"promised": [
+  {"job": "Yaw motor swap", "crew": "Alpha", "climb_at": "2027-03-01T07:15:00Z"},
+  {"job": "Blade repair", "crew": "Bravo", "climb_at": "2027-03-01T08:35:00Z"},
+  {"job": "Gearbox oil", "crew": "Alpha", "climb_at": "2027-03-01T10:45:00Z"}
+],
+```
+
+the plan begins:
+
+```
+Recalled:
+- Alpha at T3 (Yaw motor swap, climbed 2027-03-01 07:15): Start down at 2027-03-01 13:40 UTC, the last safe time.
+
+Booked 2 of 5 jobs not begun before 2027-03-01 09:00. Times are in UTC.
+
+Crew   Job          Turbine  Climb             Work   Descend  Down   Window closes
+Alpha  Gearbox oil  T2       2027-03-02 07:15  07:40  09:40    10:00  10:00
+Bravo  Bolt check   T3       2027-03-02 07:15  07:40  09:10    09:30  10:00
+
+Begun:
+- Bravo at T4 (Blade repair, climbed 2027-03-01 08:35): Under way, and the rest of it is safe.
+
+Broken promises:
+- Gearbox oil (Alpha at 2027-03-01 10:45): It clashes with: Yaw motor swap. Moved to Alpha at 2027-03-02 07:15.
+```
+
+**Begun visits.** A row that climbs before `now` is taken to be running as promised, with its job's
+present minutes, whatever the skills, shifts or other rows say. It's never moved or rebooked. **To
+have it booked again, remove its row,** as you should if the crew never went up, or came down early.
+Its status is the first of these that applies:
+
+| `status` | What it means |
+|-|-|
+| `past` | It was due down at or before `now`. The planner can't know that it really is down. |
+| `under_way` | All that remains, from `now`, is safe. |
+| `recalled` | The crew can stop early. `descend_by` is the last minute that it can safely stay until and then make a whole descent. An earlier descent isn't always safe. |
+| `in_danger` | There's no such minute. The text plan opens with these crews, and then those recalled. |
+
+Keep a reading from `now` or just before it in the forecast, or every crew that's aloft is in danger.
+A begun visit holds its crew and tower until its planned down time, with travel as usual, even if
+it's recalled. One that's in danger holds both for the whole plan.
+
+**Other promises** keep their crew and time, even if they could go sooner. One is broken only for
+the first of these that's true in the new plan:
+
+| `why` | What it means |
+|-|-|
+| `weather` | It's no longer safe. |
+| `crew` | The crew lacks a skill, or a shift that holds it and both trips. |
+| `clash` | It clashes with a begun visit, a more urgent job's visit, or an equally urgent kept promise that climbs earlier, or as early and is listed first in `jobs`. `clashes_with` names them all. |
+
+**The remaining jobs,** including those with broken promises, are booked around the kept promises
+that are at least as urgent. For these, a crew sets out no sooner than `now`, from the turbine of its
+last begun visit that climbed in that shift, or else from its base. Reasons for leaving a job out
+only consider climbs from `now` on.
+
+With `now`, the JSON ends with two more lists, in the order that the jobs are listed. `begun` has
+`crew`, `job`, `turbine`, `climb_at`, `status` and `descend_by`, which is null unless it's recalled.
+Those jobs are in neither `booked` nor `left_out`. `changes` has each broken promise's `crew`, `job`
+and `climb_at`, with `why` and `clashes_with`.
 
 ## The library
 Add it to a Stet project with `stet add DIR farm/windplan`, where DIR is this folder. windplan.stet
 lists what you can import. `plan` returns an outcome for each job. It reads no files and no clock,
-and its times are minutes since 1970.
+and its times are minutes since 1970. To replan, give it a request from `as_of`. An outcome may then
+be `:begun`, and `changes` lists the broken promises.
 
 ```
-import farm/windplan { Crew, Forecast, Job, Reading, Request, Shift, Site, Stage, plan }
+import farm/windplan {
+  Crew, Forecast, Job, Promise, Reading, Request, Shift, Site, Stage, changes, plan,
+}
 
 forecast = Forecast.new([Reading { at: 0, wind: 6.5 }, Reading { at: 180, wind: 8.0 }], 180)
 site = Site.new(["Depot", "T1"], 15)
@@ -58,8 +130,14 @@ ladder = Stage { minutes: 20, wind_limit: 12.0 }
 work = Stage { minutes: 90, wind_limit: 10.0 }
 job = Job { name: "Oil", turbine: "T1", priority: 1, climb: ladder, work, descent: ladder }
 
-outcomes = plan(Request.new(forecast, site, [crew], [job]))
+request = Request.new(forecast, site, [crew], [job])
+outcomes = plan(request)
 expect outcomes[0] is :booked(visit) and visit.climb_at == 15 and visit.down_at == 145
+
+later = request.as_of(20, [Promise { job: "Oil", crew: "Alpha", climb_at: 90 }])
+replanned = plan(later)
+expect replanned[0] is :booked(moved) and moved.climb_at == 35
+expect changes(later, replanned)[0].why == :weather
 ```
 
 ## How it decides
@@ -68,20 +146,23 @@ expect outcomes[0] is :booked(visit) and visit.climb_at == 15 and visit.down_at 
 - **Crews.** One crew needs all of a job's skills. The trip from its base, the job and the trip back
   have to fit in one shift. A tower has one crew on it at a time.
 - **Competing jobs.** The most urgent are booked first, each as early as it can go. Less urgent jobs
-  make no difference to whether or when a job is booked, though they may change its crew. If jobs of
-  one priority are crowded out, it tries up to 11 other orders for that priority. For the first ten
-  priorities where some still are, it also tries steering work away from the crews that they need. A
-  try is kept if it fits more of that priority, and every more urgent job starts when it did. That
+  that haven't begun make no difference to whether or when a job is booked, though they may change
+  its crew if it isn't keeping a promise. If jobs of one priority are crowded out, it tries up to 11
+  other orders for that priority. For the first ten priorities where some still are, it also tries
+  steering work away from the crews that they need. A try is kept if it fits more of that priority,
+  every more urgent job starts when it did, and it breaks no promise that's at least as urgent. That
   search can miss a plan that fits more.
 - **Reasons.** A job that's left out gets the first of these that applies: `no_qualified_crew`,
   `no_window_for_work`, `no_window_for_climb`, `no_time_to_descend`, `no_crew_on_shift` and
   `crowded_out`.
 
 On a two-week forecast, 300 jobs and 10 crews take about 0.1 s, and 2,000 jobs and 50 crews about
-3 s. The time grows with the square of the number of jobs, and is longer if many share one tower.
+3 s, to plan or to replan. The time grows with the square of the number of jobs, and is longer if
+many share one tower.
 
 ## What's proved, and what's tested
-These are proved of every plan that `plan` returns:
+These are proved of every plan that `plan` returns. Here a visit is one that's booked, which includes
+kept promises, but not visits that have begun.
 - Each stage of a visit gets its full time, in wind under its limit. No stage meets a gap, a missing
   reading, or a time outside the forecast.
 - A visit's window closes just when the forecast stops showing wind under the descent's limit,
@@ -90,15 +171,31 @@ These are proved of every plan that `plan` returns:
   one tower never overlap.
 - A crew has the skills for each of its jobs, and a shift that holds the job and both trips.
 - A job is left out, or starts later than the weather and the crews allow, only if every booking
-  that would serve it better clashes with a job that's at least as urgent.
-- Equal jobs go in the order listed, and a tie between crews goes to the one with the fewest skills,
-  unless the plan fits more of some priority than that would, with the same start for every more
-  urgent job.
-- Each try that's kept fits more of its priority, and changes no more urgent job's start. At most 11
-  other orders are tried for a priority, and none of them fits more of it than the one that's kept.
+  that would serve it better clashes with a job that has begun or is at least as urgent, or if it's
+  keeping a promise.
+- Equal jobs go in the order listed, after their kept promises, and a tie between crews goes to the
+  one with the fewest skills, unless the plan fits more of some priority than that would, with the
+  same start for every more urgent job.
+- Each try that's kept fits more of its priority, changes no more urgent job's start, and breaks no
+  promise of that priority or a more urgent one. At most 11 other orders are tried for a priority,
+  and none of them fits more of it than the one that's kept.
 - Each job has exactly one outcome, and the reason for leaving one out is the first that's true of
   it. The start or the opening that a reason names is the earliest, its hazard is in the forecast,
-  and it lists just the jobs that clash with that opening and are at least as urgent.
+  and it lists just the jobs that clash with that opening and have begun or are at least as urgent.
+
+These are proved of every replan too:
+- A begun visit's status is the first that applies, and `descend_by` is the latest that it can be. A
+  crew that's under way, or starts down at `descend_by`, meets no wind at or over its stage's limit
+  and no gap, from `now` until it's on the ground.
+- No visit climbs before `now`, or uses a begun visit's crew or tower before that's due down and
+  there's been time to travel. None uses the crew or the tower of one that's in danger.
+- Unless it's keeping a promise, a crew has time to get to its job after `now`, from its last begun
+  visit of that shift or else its base.
+- Each promise that hasn't begun is either kept exactly, or listed by `changes` with the first reason
+  that's true. A clash lists just the jobs that break it, and none of those is less urgent, unless it
+  has begun.
+- If a plan made without `now` is fed back with nothing else changed, then whatever `now` is, each
+  visit is kept, past or under way, and no other job is booked.
 
 These are proved of what goes into a plan, and what's made from it:
 - A trip takes the time of the route that the site was given, in either direction. With no route it
@@ -106,7 +203,10 @@ These are proved of what goes into a plan, and what's made from it:
 - A forecast keeps all of its readings, and a request keeps its forecast, site, crews and jobs.
 - Building them fails for just these faults: two readings for one time, two crews or two jobs with
   one name, an unknown place, a route from a place to itself, or two times for one route.
-- The report has one row for each job. A booked job's row has the plan's crew and times.
+- `as_of` gives each job the promise that names it, which has begun just if it climbs before `now`.
+  It fails just for an unknown job or crew, or two rows for one job.
+- The report has one row for each job. A booked job's row has the plan's crew and times, and a begun
+  job's has its status and `descend_by`. There's also a row for each change, with its reason.
 
 The proofs start at the library's values and stop at the report's rows. They cover calls that
 return, and don't show that every call does. Overflow and indexes that aren't proved safe are
@@ -115,11 +215,14 @@ it starts.
 
 These are only tested:
 - Reading JSON and timestamps, which fault a refusal names, and the exit codes.
-- The order of the report's rows, the words for each reason, and printing the table or the JSON.
+- The order of the report's rows and of `clashes_with`, the words for each reason, and printing the
+  text or the JSON. That includes putting the crews in danger first.
+- Which begun visit counts as a crew's last, if two climbed at the same minute.
 - Which hazard is named, if a window closes for more than one.
 - Which other ways the search tries, and so how much they gain. The tests have small farms that fit
   only in the tenth order, only in the eleventh, or only by freeing a specialist.
-- That taking the less urgent jobs out of a request changes no other job's start.
+- That taking the less urgent jobs that haven't begun out of a request changes no other job's start,
+  and saves no other job's promise.
 
-Plans for small random farms are also compared with a model that tries every minute, and a script
-checks the built command's plan for 2,000 jobs.
+Plans and replans for small random farms are also compared with a model that tries every minute, and
+a script checks the built command's plan and replans for 2,000 jobs.

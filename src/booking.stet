@@ -5,8 +5,8 @@ import ./jobs { Priority }
 import ./promises { keep_promises }
 import ./request { Booking, Request }
 import ./rules {
-  agree_through, clash, honors_promise, is_fair_through, is_free, is_held_by, is_obstacle, is_kept,
-  is_kept_before, is_opening, is_sound, spares_promises,
+  agree_through, clash, honors_promise, is_fair_through, is_free, is_held_by, is_kept,
+  is_kept_before, is_obstacle, is_opening, is_sound, spares_promises,
 }
 import ./timeline { Minute, Span, Times, covers }
 

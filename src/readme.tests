@@ -10,3 +10,9 @@ test "the demo prints what the README shows" {
   request = read_request(demo)
   expect readme.contains(Report(request, plan(request)).as_text())
 }
+
+test "the demo's replan begins as the README shows" {
+  (_, some(rest)) = readme.cut_bytes("```json\n") else panic("the README has the lines to add")
+  request = read_request(concat([demo[..1], rest.cut_bytes("```").0, demo[1..]]))
+  expect readme.contains(Report(request, plan(request)).as_text().cut_text("\nLeft out:").0)
+}

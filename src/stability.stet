@@ -2,9 +2,7 @@
 // runs.
 import ./planner { bookings_of, plan }
 import ./request { Booking, Request }
-import ./rules {
-  can_be_kept, clash, honors_promise, is_free, is_held, is_served_fairly, is_sound, is_workable,
-}
+import ./rules { can_be_kept, honors_promise, is_served_fairly, is_sound }
 
 pub proof fn fed_back_plan_is_kept(first: Request, later: Request) {
   claim if plan(first) returns planned and plan(later) returns replanned {
