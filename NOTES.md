@@ -1,15 +1,14 @@
 # Notes
 
 ## Open questions about the spec
-- **May a promise be broken, so that one more job of its own priority fits?** The search could do
-  that by giving a more urgent job the promised crew. We never do, since a job is booked around the
-  promises that are at least as urgent.
-- **Should an urgent job go to another crew that could start as soon, to spare a less urgent
-  promise?** It's "booked as today", so we don't look at that promise. Sparing it would break fewer
-  promises, but could change when other urgent jobs start.
-- **Does a crew that sets out from a turbine still need time for the trip from its base?** We
-  require both: the trip from the turbine after `now`, and the one from the base after the shift
-  starts. Otherwise a shortcut could let in a job that was left out, and break rule 9.
+- **What if the recall margin lands on a time when it isn't safe to start down?** That can happen
+  if the descent's limit is under the climb's or the work's. The ticket would send the crew down
+  then, into wind that's too strong, which breaks rule 7. We keep rule 7, and give the first safe
+  time after it, so the crew has less than its whole margin. A safe time before it would be the last
+  minute of an earlier lull, and leave nothing for a missed call.
+- **Should every minute of the margin be a safe time to start down?** If the margin reaches back
+  past such wind to an earlier lull, we give that time, as the ticket says. It's safe, but a crew
+  that's a little late may have to wait for the next lull, and its line doesn't say so.
 
 ## Rules that must always hold
 1. Nobody is booked to climb, work or descend in wind that is at or over that stage's limit, so a
@@ -27,12 +26,14 @@
    never breaks it.
 9. A plan made without `now`, fed back with nothing else changed, keeps every visit, whatever `now`
    is.
+10. The recall margin changes nothing but a recalled crew's time to start down. That time is never
+    before `now`, or later than it would be without the margin. A margin of 0 is the same as none.
 
 ## Other rules
 - Wind exactly at a limit is too strong.
 - Each stage is held only to its own limit. So if the work's limit is above the descent's, a crew
   may work through wind in which it couldn't come down early.
-- A crew may land at the very minute that its window closes. No margin is added.
+- A crew may land at the very minute that its window closes. The recall margin doesn't change that.
 - An urgent job is never put off, even by a minute, so that a less urgent one fits.
 - Without `now`, planning starts at the forecast's first reading, and not at the present.
 - Readings and shifts may come in any order. Two readings for one time are refused.
@@ -49,7 +50,13 @@
 - Unless another choice fits more, equal jobs go in the order listed, and of the crews that could
   start equally soon, the one with the fewest skills gets the job. A repeated skill counts once, and
   if that still leaves a tie, the crew that's listed first gets it.
-- `now` and `promised` can't be null, and even an empty `promised` needs `now`.
+- `now`, `promised` and `recall_margin_minutes` can't be null, and even an empty `promised` needs
+  `now`.
+- A promise is never broken so that one more job of its own priority fits.
+- An urgent job picks its crew without regard to less urgent promises, even if another crew that
+  could start as soon would spare one.
+- A crew that sets out from a turbine needs time for that trip after `now`, and also for the trip
+  from its base after its shift starts.
 - A promise needs no time to set out after `now`, since its crew may be on the way already.
 - A visit climbed in a shift if it did so from the shift's first minute, and before its end. If two
   begun visits of one crew climbed at the same minute, the last is the one that's down later, and
