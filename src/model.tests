@@ -23,6 +23,7 @@ data Farm {
   jobs: List<Job>,
   now: Int? = none,
   promises: List<Promise> = [],
+  margin: Int = 0,
 }
 
 // Readings are uneven and shuffled, shifts may overlap, and a detour may beat a direct route.
@@ -100,12 +101,12 @@ fn random_replan(seed: u64) -> Farm {
   }
 
   rng.shuffle(edit farm.promises)
-  Farm { ..farm, now: rng.below(45) - 5 }
+  Farm { ..farm, now: rng.below(45) - 5, margin: rng.below(3) * rng.below(8) }
 }
 
 fn Farm.request(self) -> Request {
   site = Site.new(places, usual_travel, @routes)
-  request = Request.new(Forecast.new(@readings, max_step), site, @crews, @jobs)
+  request = Request.new(Forecast.new(@readings, max_step), site, @crews, @jobs, @margin)
   if @now is some(now) { request.as_of(now, @promises) } else { request }
 }
 
@@ -171,7 +172,16 @@ fn Farm.row(self, index: Int) -> Booking? {
 fn Farm.begun(self, index: Int) -> Begun? {
   (row, now) = (try @row(index), try @now)
   if row.start >= now { return none }
-  Begun { crew: row.crew, climb_at: row.start, status: @status(@jobs[index], row.start, now) }
+  visit = Begun {
+    crew: row.crew,
+    climb_at: row.start,
+    status: @status(@jobs[index], row.start, now),
+  }
+
+  :recalled(latest) = visit.status else return visit
+  var stop = max(now, latest - @margin)
+  while not @gets_down(@jobs[index], row.start, now, stop) { stop += 1 }
+  Begun { ..visit, status: :recalled(stop), spare_minutes: latest - stop }
 }
 
 fn Farm.status(self, job: Job, climb_at: Int, now: Int) -> Status {
@@ -469,6 +479,46 @@ test "the random replans reach every kind of outcome, status and breach" {
   var seen = Set<Text>()
   for seed in 0..300 { seen.extend(check_replan(random_replan(u64(seed)))) }
   expect seen.size == 9 + 4 + 3
+}
+
+// Checks the plan with a margin against the one without, and returns how each recalled crew fared.
+fn check_margin(farm: Farm, margin: Int) -> List<Text> {
+  (plain, cautious) = (Farm { ..farm, margin: 0 }, Farm { ..farm, margin })
+  (before, after) = (plan(plain.request()), plan(cautious.request()))
+  expect changes(cautious.request(), after) == changes(plain.request(), before)
+  var names = List<Text>()
+  for index, outcome in before {
+    if outcome is :begun(visit) and visit.status is :recalled(latest) and farm.now is some(now) {
+      :begun(called) = after[index] else panic("the visit has still begun")
+      :recalled(by) = called.status else panic("the crew is still recalled")
+      expect now <= by <= latest and farm.gets_down(farm.jobs[index], visit.climb_at, now, by)
+      expect called == Begun { ..visit, status: :recalled(by), spare_minutes: latest - by }
+      expect called == cautious.begun(index)
+      names.push(if by == latest - margin { "whole" } else if by == now { "now" } else { "wind" })
+    } else {
+      expect after[index] == outcome
+    }
+  }
+
+  names
+}
+
+// Few crews are aloft at any one time, so this replans all through the day.
+fn check_margin_all_day(seed: u64) -> List<Text> {
+  (farm, margin) = (random_replan(seed), 1 + Int(seed % 12))
+  var names = check_margin(random_farm(seed), margin)
+  for now in 0..horizon by 3 { names.extend(check_margin(Farm { ..farm, now }, margin)) }
+  names
+}
+
+test "the margin changes nothing but a recalled crew's time to start down" (seed: u64) {
+  _ = check_margin_all_day(seed)
+}
+
+test "the random replans reach a whole margin, and one that's cut short by now or by the wind" {
+  var seen = Set<Text>()
+  for seed in 0..100 { seen.extend(check_margin_all_day(u64(seed))) }
+  expect seen.size == 3
 }
 
 // Returns when each job starts, if only those of this priority or a more urgent one are asked for.

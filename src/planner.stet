@@ -128,7 +128,15 @@ pub spec fn has_true_progress(request: Request, job: Int, outcome: Outcome) -> B
   :begun(visit) = outcome else return request.begun[job] is none
   request.begun[job] == visit
     and request.now is some(now)
-    and is_true_status(visit.status, request.jobs[job], request.forecast, visit.climb_at, now)
+    and is_true_status(
+      visit.status,
+      visit.spare_minutes,
+      request.jobs[job],
+      request.forecast,
+      visit.climb_at,
+      now,
+      request.recall_margin,
+    )
     and is_borne_out(visit.status, request.jobs[job], request.forecast, visit.climb_at, now)
 }
 
@@ -175,7 +183,15 @@ fn outcome_of(openings: Openings, bookings: [Booking?], job: Size) -> Outcome {
   request = openings.request
   if request.begun[job] is some(visit) {
     proof if request.now is some(now) {
-      status_is_borne_out(visit.status, request.jobs[job], request.forecast, visit.climb_at, now)
+      status_is_borne_out(
+        visit.status,
+        visit.spare_minutes,
+        request.jobs[job],
+        request.forecast,
+        visit.climb_at,
+        now,
+        request.recall_margin,
+      )
     }
 
     return :begun(visit)

@@ -1,28 +1,41 @@
 // How a visit that has begun stands, by the latest forecast.
 import ./forecast { Forecast, Speed, calm_is_harmless }
 import ./jobs { Job }
-import ./timeline { Span, Times }
+import ./timeline { Minutes, Span, Times }
 
 // A visit gets the first of these that applies.
 pub type Status =
   | past
   | under_way
-  | recalled(descend_by: Int)  // The crew has to stop early, and start down by this minute.
+  | recalled(descend_by: Int)  // The crew has to stop early, and start down at this minute.
   | in_danger
 
-// What each status says about a visit. That includes that no status above it applies.
+// What each status says about a visit. That includes that no status above it applies. A recalled
+// crew starts down `spare` minutes before the last safe time, which is as much of the margin as is
+// safe to take.
 pub spec fn is_true_status(
   status: Status,
+  spare: Int,
   job: Job,
   forecast: Forecast,
   climb_at: Int,
   now: Int,
+  margin: Int,
 ) -> Bool {
+  if status is not :recalled(_) and spare != 0 { return false }
   if climb_at + job.minutes() <= now { return status is :past }
   if can_finish(job, forecast, climb_at, now) { return status is :under_way }
   match status {
-    :recalled(latest) => can_stop_at(job, forecast, climb_at, now, latest) and every stop: Int {
-      if can_stop_at(job, forecast, climb_at, now, stop) { stop <= latest }
+    :recalled(by) => {
+      latest = by + spare
+      spare <= margin
+        and can_stop_at(job, forecast, climb_at, now, by)
+        and can_stop_at(job, forecast, climb_at, now, latest)
+        and every stop: Int {
+          if can_stop_at(job, forecast, climb_at, now, stop) {
+            stop < latest - margin or by <= stop <= latest
+          }
+        }
     }
     :in_danger => every stop: Int { not can_stop_at(job, forecast, climb_at, now, stop) }
     else => false
@@ -79,12 +92,14 @@ spec fn is_harmless_from(forecast: Forecast, now: Int, start: Int, end: Int, lim
 
 pub proof fn status_is_borne_out(
   status: Status,
+  spare: Int,
   job: Job,
   forecast: Forecast,
   climb_at: Int,
   now: Int,
+  margin: Minutes,
 ) {
-  require climb_at < now, is_true_status(status, job, forecast, climb_at, now)
+  require climb_at < now, is_true_status(status, spare, job, forecast, climb_at, now, margin)
   claim is_borne_out(status, job, forecast, climb_at, now)
 
   if status is :past | :in_danger { return }
@@ -105,21 +120,33 @@ proof fn rest_is_harmless(forecast: Forecast, now: Int, start: Int, end: Int, li
   if max(now, start) < end { calm_is_harmless(forecast, max(now, start), end, limit) }
 }
 
-// The weather before `now` makes no difference, since the crew has already been through it.
-pub fn status_of(job: Job, forecast: Forecast, climb_at: Int, now: Int) -> Status {
-  claim is_true_status(result, job, forecast, climb_at, now)
+// Returns the status, and the minutes that a recalled crew has to spare. The weather before `now`
+// makes no difference, since the crew has already been through it.
+pub fn status_of(
+  job: Job,
+  forecast: Forecast,
+  climb_at: Int,
+  now: Int,
+  margin: Minutes,
+) -> (Status, Int) {
+  claim is_true_status(result.0, result.1, job, forecast, climb_at, now, margin)
 
   down_at = climb_at + job.minutes()
   descend_at = down_at - job.descent.minutes
-  if down_at <= now { return :past }
+  if down_at <= now { return (:past, 0) }
   if descend_at < now {
     closes = forecast.calm_until(now, job.descent.wind_limit)
-    return if down_at <= closes { :under_way } else { :in_danger }
+    return (if down_at <= closes { :under_way } else { :in_danger }, 0)
   }
 
   stops = Times.of([Span { start: now, end: latest_stay(job, forecast, climb_at, now) + 1 }])
-  latest = stops.intersection(job.descent.calm_starts(forecast, 0)).last() else return :in_danger
-  if latest == descend_at { :under_way } else { :recalled(latest) }
+  safe_stops = stops.intersection(job.descent.calm_starts(forecast, 0))
+  latest = safe_stops.last() else return (:in_danger, 0)
+  if latest == descend_at { return (:under_way, 0) }
+
+  // An earlier descent isn't always safe, so the margin can't simply be taken off.
+  by = safe_stops.since(latest - margin).first() else panic("the latest is one of them")
+  (:recalled(by), latest - by)
 }
 
 // Returns when the work ends, or the wind stops the climb or the work, whichever is first.

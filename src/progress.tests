@@ -2,7 +2,7 @@ import ./jobs { Stage }
 import ./samples { hourly, sample_job }
 
 // The job climbs from 30 to 90, works until 210 and is down at 240.
-fn status_at(now: Int, winds: [Speed?]) -> Status {
+fn progress_at(now: Int, winds: [Speed?], margin: Minutes) -> (Status, Int) {
   job = Job {
     ..sample_job("oil"),
     climb: Stage { minutes: 60, wind_limit: 11.0 },
@@ -10,8 +10,10 @@ fn status_at(now: Int, winds: [Speed?]) -> Status {
     descent: Stage { minutes: 30, wind_limit: 13.0 },
   }
 
-  status_of(job, hourly(winds), 30, now)
+  status_of(job, hourly(winds), 30, now, margin)
 }
+
+fn status_at(now: Int, winds: [Speed?]) -> Status { progress_at(now, winds, 0).0 }
 
 test "a visit is past from the minute that it's down, whatever the weather" {
   expect status_at(240, []) == :past
@@ -41,5 +43,33 @@ test "a crew is recalled in time for a whole descent, and is in danger a minute 
 test "a crew may work on through wind that it couldn't descend in, to a later window" {
   job = Job { ..sample_job("oil", work: 300), descent: Stage { minutes: 30, wind_limit: 6.0 } }
   forecast = hourly([5.0, 5.0, 8.0, 5.0, 5.0, 20.0, 20.0])
-  expect status_of(job, forecast, 0, each(10, 100)) == :recalled(210)
+  expect status_of(job, forecast, 0, each(10, 100), 0) == (:recalled(210), 0)
+}
+
+test "the margin calls a crew down earlier, but not before now" {
+  winds: List<Speed?> = [5.0, 5.0, 5.0, 5.0, 13.0]
+  expect progress_at(100, winds, 15) == (:recalled(135), 15)
+  expect progress_at(40, winds, 100) == (:recalled(50), 100)
+  expect progress_at(100, winds, each(50, 51, 5_259_491_999)) == (:recalled(100), 50)
+  expect progress_at(150, winds, 15) == (:recalled(150), 0)
+}
+
+test "the margin is only for a crew that's recalled anyway" {
+  // The forecast ends at the very minute that the crew is down.
+  calm: List<Speed?> = [5.0, 5.0, 5.0, 5.0, 5.0]
+  expect progress_at(each(100, 210, 239), calm, 60) == (:under_way, 0)
+  expect progress_at(240, calm, 60) == (:past, 0)
+  expect progress_at(151, calm[..4], 60) == (:in_danger, 0)
+}
+
+test "the margin never sends a crew down in wind that's too strong for the descent" {
+  // It's safe to start down until 30, and then from 180 to 210.
+  job = Job { ..sample_job("oil", work: 300), descent: Stage { minutes: 30, wind_limit: 6.0 } }
+  forecast = hourly([5.0, 5.0, 8.0, 5.0, 5.0, 20.0, 20.0])
+  expect status_of(job, forecast, 0, 10, each(30, 31, 179)) == (:recalled(180), 30)
+  expect status_of(job, forecast, 0, 10, 180) == (:recalled(30), 180)
+  expect status_of(job, forecast, 0, 10, 500) == (:recalled(10), 200)
+
+  // Nor is the crew sent down at once, if that wind is blowing now.
+  expect status_of(job, forecast, 0, 100, 500) == (:recalled(180), 30)
 }

@@ -4,13 +4,18 @@ import ./forecast { Forecast }
 import ./jobs { Job }
 import ./progress { Status, is_true_status, status_of }
 import ./site { Site }
-import ./timeline { Minute }
+import ./timeline { Minute, Minutes }
 
 // `crew` is a position in the request's crews, and `start` is the minute when the climb begins.
 pub data Booking { crew: Size, start: Int }
 
 // A promised visit that climbed before now. It's taken to be running as promised.
-pub data Begun { crew: Size, climb_at: Minute, status: Status }
+pub data Begun {
+  crew: Size,
+  climb_at: Minute,
+  status: Status,
+  spare_minutes: Int = 0,  // If it's recalled, the time from `descend_by` to the last safe time.
+}
 
 // A plan names each job and crew by its position in these lists.
 pub type Request {
@@ -18,6 +23,7 @@ pub type Request {
   pub readonly site: Site,
   pub readonly crews: List<Crew>,
   pub readonly jobs: List<Job>,
+  pub readonly recall_margin: Minutes,
   pub readonly now: Minute?,
   pub readonly begun: List<Begun?>,       // This and `promised` have an item for each job.
   pub readonly promised: List<Booking?>,  // The promises that haven't begun.
@@ -29,7 +35,15 @@ pub type Request {
       visit.crew < @crews.size
         and @now is some(now)
         and visit.climb_at < now
-        and is_true_status(visit.status, @jobs[job], @forecast, visit.climb_at, now)
+        and is_true_status(
+          visit.status,
+          visit.spare_minutes,
+          @jobs[job],
+          @forecast,
+          visit.climb_at,
+          now,
+          @recall_margin,
+        )
     }
   }
 
@@ -57,15 +71,22 @@ pub type RequestError =
   | unknown_base(crew: Text, base: Text)
   | unknown_turbine(job: Text, turbine: Text)
 
-// A crew that's listed twice is refused, since it could then be sent to two places at once.
-pub fn Request.new(take forecast: Forecast, take site: Site, crews: [Crew], jobs: [Job]) -> Request
-    fails RequestError {
+// A crew that's listed twice is refused, since it could then be sent to two places at once. In a
+// replan, a recalled crew is called down up to `recall_margin` before the last safe time.
+pub fn Request.new(
+  take forecast: Forecast,
+  take site: Site,
+  crews: [Crew],
+  jobs: [Job],
+  recall_margin: Minutes = 0,
+) -> Request fails RequestError {
   claim succeeds == is_consistent(old site, crews, jobs)
   claim if succeeds {
     identical(result.forecast, old forecast)
       and identical(result.site, old site)
       and identical(result.crews[..], crews)
       and identical(result.jobs[..], jobs)
+      and result.recall_margin == recall_margin
       and result.now is none
   }
 
@@ -94,7 +115,7 @@ pub fn Request.new(take forecast: Forecast, take site: Site, crews: [Crew], jobs
 
   begun = List<Begun?>.filled(jobs.size, none)
   promised = List<Booking?>.filled(jobs.size, none)
-  Request { forecast, site, crews, jobs, now: none, begun, promised }
+  Request { forecast, site, crews, jobs, recall_margin, now: none, begun, promised }
 }
 
 // A visit that an earlier plan gave to a crew. It goes by names, since the lists may have changed.
@@ -113,6 +134,7 @@ pub fn Request.as_of(take self, now: Minute, promises: [Promise]) -> Request fai
       and identical(result.site, old @site)
       and identical(result.crews, old @crews)
       and identical(result.jobs, old @jobs)
+      and result.recall_margin == old @recall_margin
       and result.now == now
   }
 
@@ -125,8 +147,8 @@ pub fn Request.as_of(take self, now: Minute, promises: [Promise]) -> Request fai
   begun = List<Begun?>.filled_by(rows.size, job => {
     row = try rows[job]
     if row.start >= now { return none }
-    status = status_of(@jobs[job], @forecast, row.start, now)
-    Begun { crew: row.crew, climb_at: row.start, status }
+    (status, spare_minutes) = status_of(@jobs[job], @forecast, row.start, now, @recall_margin)
+    Begun { crew: row.crew, climb_at: row.start, status, spare_minutes }
   })
 
   promised =
