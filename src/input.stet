@@ -15,6 +15,7 @@ data Input {
   jobs: List<Job>,
   now: Stamp?,
   promised: List<PromiseInput>?,
+  recall_margin_minutes: Minutes = 0,
 }
 
 // A null `now` would plan as if no crew were out.
@@ -70,6 +71,7 @@ fn request_of(input: Input) -> Request {
     Site.new(input.site.places, input.site.travel_minutes, input.site.routes),
     input.crews.map(crew_of),
     input.jobs,
+    input.recall_margin_minutes,
   )
   if input.now is some(now) {
     return request.as_of(now.minute, (input.promised else []).map(promise_of))

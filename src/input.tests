@@ -121,3 +121,16 @@ test "a bad promise is refused by name" {
   expect complaint_with(`"now": null`).starts_with(`"now": `)
   expect complaint_with(now_field + `, "promised": null`).starts_with(`"promised": `)
 }
+
+test "the recall margin has the range of a travel time, and is 0 if it's left out" {
+  expect read_request(sample_json).recall_margin == 0
+  margin = each(0, 15, 5_259_491_999)
+  source = sample_json.replace(`"site":`, `"recall_margin_minutes": ` + "{margin}" + `, "site":`)
+  expect read_request(source).recall_margin == margin
+}
+
+test "any other recall margin is refused by name" {
+  value = each("null", "-1", "5259492000", "1.5", `"15"`, "true", "[]")
+  expect complaint_with(`"recall_margin_minutes": ` + value)
+    .starts_with(`"recall_margin_minutes": `)
+}

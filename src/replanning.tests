@@ -1,4 +1,5 @@
-// The cases that came with the ticket for replanning, from the request's JSON to the plan's.
+// The cases that came with the tickets for replanning and for the recall margin, from the request's
+// JSON to the plan that's printed.
 import json
 import ./input { InvalidRequest, read_request }
 import ./planner { plan }
@@ -23,6 +24,29 @@ fn row(job_name: Str, crew_name: Str, climb_at: Str) -> Text {
 }
 
 // The wind is 6 on each hour from 07:00 to 18:00, except that `gust` gives one hour's.
+fn report_of(
+  first_fields: Str,
+  crews: [Text],
+  jobs: [Text],
+  promised: [Text] = [],
+  gust: (Int, Int) = (7, 6),
+  routes: Str = "",
+) -> Report {
+  readings = List.filled_by(12, i => {
+    "\{'at':{at("{(7 + i).zero_pad(2)}:00")},'wind':{if 7 + i == gust.0 { gust.1 } else { 6 }}}"
+  })
+
+  source = "\{{first_fields},"
+    + "'forecast':\{'max_step_minutes':60,'readings':[{readings.join(",")}]},"
+    + "'site':\{'places':['Depot','T1','T2','T3'],'travel_minutes':15,'routes':[{routes}]},"
+    + "'crews':[{crews.join(",")}],'jobs':[{jobs.join(",")}]"
+    + if promised.is_empty() { "}" } else { ",'promised':[{promised.join(",")}]}" }
+  request = read_request(source.replace("'", "\""))
+  Report(request, plan(request))
+}
+
+fn json_of(report: Report) -> Text { json.parse(report.as_json()).json().replace("\"", "'") }
+
 fn replan(
   now: Str,
   crews: [Text],
@@ -31,17 +55,7 @@ fn replan(
   gust: (Int, Int) = (7, 6),
   routes: Str = "",
 ) -> Text {
-  readings = List.filled_by(12, i => {
-    "\{'at':{at("{(7 + i).zero_pad(2)}:00")},'wind':{if 7 + i == gust.0 { gust.1 } else { 6 }}}"
-  })
-
-  source = "\{'now':{at(now)},"
-    + "'forecast':\{'max_step_minutes':60,'readings':[{readings.join(",")}]},"
-    + "'site':\{'places':['Depot','T1','T2','T3'],'travel_minutes':15,'routes':[{routes}]},"
-    + "'crews':[{crews.join(",")}],'jobs':[{jobs.join(",")}]"
-    + if promised.is_empty() { "}" } else { ",'promised':[{promised.join(",")}]}" }
-  request = read_request(source.replace("'", "\""))
-  json.parse(Report(request, plan(request)).as_json()).json().replace("\"", "'")
+  json_of(report_of("'now':{at(now)}", crews, jobs, promised, gust, routes))
 }
 
 fn answer(visits: [Text], begun_rows: [Text] = [], change_rows: [Text] = []) -> Text {
@@ -156,4 +170,87 @@ test "a promise to an unknown crew is refused" {
     [job("Oil", "T1", 1, 60)],
     [row("Oil", "Zulu", "10:00")],
   ) fails InvalidRequest { message: `job "Oil" is promised to "Zulu", which isn't in crews` }
+}
+
+fn with_margin(margin: Int, now: Str) -> Text { "'recall_margin_minutes':{margin},'now':{at(now)}" }
+
+// The last safe time for Alpha to start down is 09:40.
+fn gearbox_recall(margin: Int, now: Str) -> Report {
+  jobs = [job("Gearbox", "T1", 2, 300), job("Fault", "T2", 1, 30)]
+  report_of(
+    with_margin(margin, now),
+    [crew("Alpha")],
+    jobs,
+    [row("Gearbox", "Alpha", "07:15")],
+    (11, 13),
+  )
+}
+
+test "the margin makes descend_by earlier, and the crew is still held until it's due down" {
+  expect json_of(gearbox_recall(15, "09:00")) == answer(
+    [booked("Alpha", "Fault", "T2", "13:10 13:30 14:00 14:20")],
+    [begun("Alpha", "Gearbox", "T1", "recalled", at("09:25"))],
+  )
+}
+
+test "a recalled crew's line ends with the time that it really has to spare" {
+  for (margin, now, ending) in [
+    (15, "09:00", "09:25 UTC, 15 min before the last safe time."),
+    (60, "09:00", "09:00 UTC, 40 min before the last safe time."),
+    (15, "09:40", "09:40 UTC, the last safe time."),
+    (0, "09:00", "09:40 UTC, the last safe time."),
+  ] {
+    expect gearbox_recall(margin, now).as_text() == """
+      Recalled:
+      - Alpha at T1 (Gearbox, climbed 2027-03-01 07:15): Start down at 2027-03-01 {ending}
+
+      Booked 1 of 1 job not begun before 2027-03-01 {now}. Times are in UTC.
+
+      Crew   Job    Turbine  Climb             Work   Descend  Down   Window closes
+      Alpha  Fault  T2       2027-03-01 13:10  13:30  14:00    14:20  18:00
+
+      """
+  }
+}
+
+test "a crew that's under way stays so, with less than the margin in hand" {
+  jobs = [job("Gearbox", "T1", 2, 300), job("Oil", "T2", 1, 65)]
+  promised = [row("Gearbox", "Alpha", "07:15"), row("Oil", "Bravo", "08:30")]
+  report =
+    report_of(with_margin(30, "09:00"), [crew("Alpha"), crew("Bravo")], jobs, promised, (11, 11))
+  expect json_of(report) == answer(
+    [],
+    [
+      begun("Alpha", "Gearbox", "T1", "recalled", at("09:30")),
+      begun("Bravo", "Oil", "T2", "under_way").replace("07:15", "08:30"),
+    ],
+  )
+}
+
+test "the margin makes no difference to a crew in danger" {
+  jobs = [job("Gearbox", "T1", 2, 300), job("Fault", "T2", 1, 30)]
+  promised = [
+    begun("Alpha", "Gearbox", "T1", "recalled", at("09:40")),
+    row("Fault", "Alpha", "13:10"),
+  ]
+  report =
+    report_of(with_margin(15, "09:41"), [crew("Alpha"), crew("Bravo")], jobs, promised, (11, 13))
+  expect json_of(report) == answer(
+    [booked("Bravo", "Fault", "T2", "12:00 12:20 12:50 13:10")],
+    [begun("Alpha", "Gearbox", "T1", "in_danger")],
+    [change("Alpha", "Fault", "13:10", "clash", "'Gearbox'")],
+  )
+}
+
+test "a margin without now has no effect" {
+  jobs = [job("Fault", "T2", 1, 30)]
+  visit = booked("Alpha", "Fault", "T2", "07:15 07:35 08:05 08:25").replace("18:00", "10:00")
+  expect json_of(report_of("'recall_margin_minutes':120", [crew("Alpha")], jobs, gust: (11, 13)))
+    == "\{'booked':[{visit}],'left_out':[]}"
+}
+
+test "a negative margin is refused" {
+  expect gearbox_recall(-5, "09:00") fails InvalidRequest {
+    message: `"recall_margin_minutes": must be 0 to 5259491999`,
+  }
 }

@@ -45,9 +45,13 @@ pub data BegunRow {
   climb_at: Stamp,
   status: StatusCode,
   descend_by: Stamp?,
+  spare_minutes: Int = 0,
 }
 
-pub BegunRow is Json { writes_null = true }
+pub BegunRow is Json {
+  writes_null = true
+  skip spare_minutes
+}
 
 pub type StatusCode = past | under_way | recalled | in_danger
 
@@ -110,6 +114,7 @@ pub fn Report.new(request: Request, outcomes: [Outcome]) -> Report {
         climb_at: Stamp { minute: visit.climb_at },
         status: status_code(visit.status),
         descend_by: if visit.status is :recalled(by) { stamp(by) } else { none },
+        spare_minutes: visit.spare_minutes,
       })
     }
   }
@@ -149,6 +154,7 @@ spec fn BegunRow.shows(self, request: Request, job: Job, visit: Begun) -> Bool {
     and request.crews.get(visit.crew)?.name == @crew
     and @climb_at.minute == visit.climb_at
     and @status == status_code(visit.status)
+    and @spare_minutes == visit.spare_minutes
     and if visit.status is :recalled(by) { @descend_by?.minute == by } else { @descend_by is none }
 }
 
@@ -306,8 +312,9 @@ fn describe_begun(row: BegunRow) -> Text {
     :in_danger => "The forecast shows no safe way down."
     :recalled => {
       // An earlier descent may not be safe, so this doesn't say "by".
-      latest = row.descend_by else panic("a recalled crew has a time to start down")
-      "Start down at {date_and_time(latest)} UTC, the last safe time."
+      start = row.descend_by else panic("a recalled crew has a time to start down")
+      before = if row.spare_minutes == 0 { "" } else { "{row.spare_minutes} min before " }
+      "Start down at {date_and_time(start)} UTC, {before}the last safe time."
     }
     :under_way => "Under way, and the rest of it is safe."
     :past => "Past, and taken to be down."
