@@ -156,6 +156,24 @@ pub fn Request.as_of(take self, now: Minute, promises: [Promise]) -> Request fai
   Request { ..self, now, begun, promised }
 }
 
+// Against the same replan with no margin, a begun visit differs only in when a recalled crew starts
+// down. That's never later, or before now, and the difference is what the crew has to spare.
+pub proof fn margin_moves_only_recalls(plain: Request, cautious: Request, job: Size) {
+  require plain.recall_margin == 0, job < plain.jobs.size
+  require identical(cautious.forecast, plain.forecast), identical(cautious.jobs, plain.jobs)
+  require cautious.now == plain.now, cautious.row(job) == plain.row(job)
+  claim if plain.begun[job] is some(before) and before.status is :recalled(latest) {
+    cautious.begun[job] is some(after)
+      and (after.crew, after.climb_at) == (before.crew, before.climb_at)
+      and after.status is :recalled(by)
+      and cautious.now is some(now)
+      and max(now, latest - cautious.recall_margin) <= by <= latest
+      and after.spare_minutes == latest - by
+  } else {
+    cautious.begun[job] == plain.begun[job]
+  }
+}
+
 // The job's promise, whether or not it has begun.
 pub spec fn Request.row(self, job: Int) -> Booking? {
   if not (0 <= job < @jobs.size) { return none }
