@@ -153,3 +153,17 @@ for held, row in itertools.product(replan["begun"], replan["booked"]):
         free_at = due_down[held["job"]] + travel(held["turbine"], row["turbine"])
         assert held["status"] != "in_danger", (held, row)
         assert minute_of(row["climb_at"]) >= max(NOW, free_at), (held, row)
+
+# A margin changes only the recalled crews' times to start down, and each is still safe.
+MARGIN = 10
+cautious = plan_of({**request, "recall_margin_minutes": MARGIN})
+assert cautious != replan
+for row, plain in zip(cautious["begun"], replan["begun"]):
+    if plain["status"] == "recalled":
+        start, latest = minute_of(row["descend_by"]), minute_of(plain["descend_by"])
+        assert max(NOW, latest - MARGIN) <= start <= latest, row
+        descent = jobs[row["job"]]["descent"]
+        for at in range(start - start % STEP, start + descent["minutes"] + STEP, STEP):
+            assert at in winds and winds[at] < descent["wind_limit"], row
+        row["descend_by"] = plain["descend_by"]
+assert cautious == replan
