@@ -44,6 +44,7 @@ any offset. Use one unit and one measure for all winds and limits, such as hub-h
 | `jobs` | `name`, `turbine`, `priority` (1 is the most urgent), optional `skills`, and `climb`, `work` and `descent`, each with `minutes` and a `wind_limit` |
 | `now` | Optional: the time to replan from |
 | `promised` | Optional, and only with `now`: `job`, `crew` and `climb_at`, in at most one row for each job |
+| `recall_margin_minutes` | Optional: how much earlier to call a recalled crew down. It's a whole number in the range of `site.travel_minutes`, and 0 if left out. Without `now` it has no effect |
 
 ## Replanning
 To replan, add `now`, and paste the last plan's `booked` and `begun` rows into `promised`. Their
@@ -86,12 +87,31 @@ Its status is the first of these that applies:
 |-|-|
 | `past` | It was due down at or before `now`. The planner can't know that it really is down. |
 | `under_way` | All that remains, from `now`, is safe. |
-| `recalled` | The crew can stop early. `descend_by` is the last minute that it can safely stay until and then make a whole descent. An earlier descent isn't always safe. |
+| `recalled` | The crew can stop early. `descend_by` is the last minute that it can safely stay until and then make a whole descent, less any margin. An earlier descent isn't always safe. |
 | `in_danger` | There's no such minute. The text plan opens with these crews, and then those recalled. |
 
 Keep a reading from `now` or just before it in the forecast, or every crew that's aloft is in danger.
 A begun visit holds its crew and tower until its planned down time, with travel as usual, even if
 it's recalled. One that's in danger holds both for the whole plan.
+
+**Time to spare.** To allow for a missed radio call or for stowing tools, add this to the request
+above:
+
+```json
+"recall_margin_minutes": 15,
+```
+
+`descend_by` is then that much earlier, and the crew's line says how long it really has to spare:
+
+```
+- Alpha at T3 (Yaw motor swap, climbed 2027-03-01 07:15): Start down at 2027-03-01 13:25 UTC, 15 min before the last safe time.
+```
+
+If that time would be before `now`, it's `now`. **If it wouldn't be safe to start down then, the
+crew gets the first safe time after it,** and so less than its whole margin. That can only happen if
+the descent's limit is under the climb's or the work's. For such a job, there may also be unsafe
+times to start down between the one that's given and the last safe one. The margin changes nothing
+else: a crew that's under way stays so, and one that can't have its whole margin isn't in danger.
 
 **Other promises** keep their crew and time, even if they could go sooner. One is broken only for
 the first of these that's true in the new plan:
@@ -116,7 +136,8 @@ and `climb_at`, with `why` and `clashes_with`.
 Add it to a Stet project with `stet add DIR farm/windplan`, where DIR is this folder. windplan.stet
 lists what you can import. `plan` returns an outcome for each job. It reads no files and no clock,
 and its times are minutes since 1970. To replan, give it a request from `as_of`. An outcome may then
-be `:begun`, and `changes` lists the broken promises.
+be `:begun`, and `changes` lists the broken promises. For a margin, pass `recall_margin: 15` to
+`Request.new`. `as_of` keeps it, and a recalled visit's `spare_minutes` says how much of it there is.
 
 ```
 import farm/windplan {
@@ -184,9 +205,13 @@ kept promises, but not visits that have begun.
   and it lists just the jobs that clash with that opening and have begun or are at least as urgent.
 
 These are proved of every replan too:
-- A begun visit's status is the first that applies, and `descend_by` is the latest that it can be. A
-  crew that's under way, or starts down at `descend_by`, meets no wind at or over its stage's limit
-  and no gap, from `now` until it's on the ground.
+- A begun visit's status is the first that applies. A crew that's under way, or starts down at
+  `descend_by`, meets no wind at or over its stage's limit and no gap, from `now` until it's on the
+  ground.
+- `descend_by` is the earliest safe time to start down that's neither before `now`, nor more than the
+  margin before the last safe time. So with no margin, it's the last safe time. The minutes to spare
+  are exactly those between the two.
+- The margin changes no begun visit's status, and never makes `descend_by` later.
 - No visit climbs before `now`, or uses a begun visit's crew or tower before that's due down and
   there's been time to travel. None uses the crew or the tower of one that's in danger.
 - Unless it's keeping a promise, a crew has time to get to its job after `now`, from its last begun
@@ -200,13 +225,15 @@ These are proved of every replan too:
 These are proved of what goes into a plan, and what's made from it:
 - A trip takes the time of the route that the site was given, in either direction. With no route it
   takes the usual time, and staying in one place takes none.
-- A forecast keeps all of its readings, and a request keeps its forecast, site, crews and jobs.
+- A forecast keeps all of its readings, and a request keeps its forecast, site, crews, jobs and
+  margin.
 - Building them fails for just these faults: two readings for one time, two crews or two jobs with
   one name, an unknown place, a route from a place to itself, or two times for one route.
 - `as_of` gives each job the promise that names it, which has begun just if it climbs before `now`.
   It fails just for an unknown job or crew, or two rows for one job.
 - The report has one row for each job. A booked job's row has the plan's crew and times, and a begun
-  job's has its status and `descend_by`. There's also a row for each change, with its reason.
+  job's has its status, `descend_by` and minutes to spare. There's also a row for each change, with
+  its reason.
 
 The proofs start at the library's values and stop at the report's rows. They cover calls that
 return, and don't show that every call does. Overflow and indexes that aren't proved safe are
@@ -223,6 +250,7 @@ These are only tested:
   only in the tenth order, only in the eleventh, or only by freeing a specialist.
 - That taking the less urgent jobs that haven't begun out of a request changes no other job's start,
   and saves no other job's promise.
+- That the margin changes no booking, reason or broken promise.
 
 Plans and replans for small random farms are also compared with a model that tries every minute, and
 a script checks the built command's plan and replans for 2,000 jobs.

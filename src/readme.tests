@@ -16,3 +16,12 @@ test "the demo's replan begins as the README shows" {
   request = read_request(concat([demo[..1], rest.cut_bytes("```").0, demo[1..]]))
   expect readme.contains(Report(request, plan(request)).as_text().cut_text("\nLeft out:").0)
 }
+
+test "the demo's replan with a margin has the line that the README shows" {
+  (_, some(replan)) = readme.cut_bytes("```json\n") else panic("the README has the lines to add")
+  (_, some(margin)) = replan.cut_bytes("```json\n") else panic("the README has the margin to add")
+  fields = concat([margin.cut_bytes("```").0, replan.cut_bytes("```").0])
+  request = read_request(concat([demo[..1], fields, demo[1..]]))
+  line = Report(request, plan(request)).as_text().lines()[1]
+  expect line.contains("15 min before") and readme.contains(line)
+}
