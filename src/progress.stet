@@ -108,8 +108,14 @@ pub proof fn status_is_borne_out(
   work_at = climb_at + job.climb.minutes
   descend_at = if status is :recalled(by) { by } else { work_at + job.work.minutes }
   down_at = descend_at + job.descent.minutes
+
+  // The climb, which a recall may cut short.
   rest_is_harmless(forecast, now, climb_at, min(work_at, descend_at), job.climb.wind_limit)
+
+  // The work, if the crew gets that far.
   rest_is_harmless(forecast, now, work_at, descend_at, job.work.wind_limit)
+
+  // The descent, which takes its full time.
   rest_is_harmless(forecast, now, descend_at, down_at, job.descent.wind_limit)
 }
 
