@@ -182,8 +182,8 @@ On a two-week forecast, 300 jobs and 10 crews take about 0.1 s, and 2,000 jobs a
 many share one tower.
 
 ## What's proved, and what's tested
-These are proved of every plan that `plan` returns. Here a visit is one that's booked, which includes
-kept promises, but not visits that have begun.
+These are proved of every plan that `plan` returns. Here "visit" means a booked one, which may be a
+kept promise. Begun visits are taken as given, so they may overlap each other or break these rules.
 - Each stage of a visit gets its full time, in wind under its limit. No stage meets a gap, a missing
   reading, or a time outside the forecast.
 - A visit's window closes just when the forecast stops showing wind under the descent's limit,
@@ -194,23 +194,24 @@ kept promises, but not visits that have begun.
 - A job is left out, or starts later than the weather and the crews allow, only if every booking
   that would serve it better clashes with a job that has begun or is at least as urgent, or if it's
   keeping a promise.
-- Equal jobs go in the order listed, after their kept promises, and a tie between crews goes to the
-  one with the fewest skills, unless the plan fits more of some priority than that would, with the
-  same start for every more urgent job.
-- Each try that's kept fits more of its priority, changes no more urgent job's start, and breaks no
-  promise of that priority or a more urgent one. At most 11 other orders are tried for a priority,
-  and none of them fits more of it than the one that's kept.
-- Each job has exactly one outcome, and the reason for leaving one out is the first that's true of
-  it. The start or the opening that a reason names is the earliest, its hazard is in the forecast,
-  and it lists just the jobs that clash with that opening and have begun or are at least as urgent.
+- Within a priority, kept promises come first, and then jobs go in the order listed. A tie between
+  crews goes to the one with the fewest skills.
+- The planner only departs from that order, or that choice of crew, to fit more jobs of some
+  priority. Doing so moves no more urgent job's start, and breaks no promise that's at least as
+  urgent. It tries at most 11 other orders for a priority, and none fits more than the one it keeps.
+- Each job has exactly one outcome, and the reason for leaving one out is the first that's true.
+- A reason's details are true too. The start that it names is the earliest of its kind, and the wind
+  or gap that it blames is in the forecast. The jobs that it blames are just those that clash with
+  that start, and have begun or are at least as urgent.
 
 These are proved of every replan too:
 - A begun visit's status is the first that applies. A crew that's under way, or starts down at
   `descend_by`, meets no wind at or over its stage's limit and no gap, from `now` until it's on the
   ground.
-- `descend_by` is the earliest safe time to start down that's neither before `now`, nor more than the
-  margin before the last safe time. So with no margin, it's the last safe time. The minutes to spare
-  are exactly those between the two.
+- `descend_by` is the last safe time to start down, less the margin, or `now` if that's later. If it
+  isn't safe to start down then, it's the first safe time after that.
+- The minutes to spare are those from `descend_by` to the last safe time. **They aren't always all
+  safe times to start down,** as "Time to spare" explains.
 - The margin changes no begun visit's status, and never makes `descend_by` later.
 - No visit climbs before `now`, or uses a begun visit's crew or tower before that's due down and
   there's been time to travel. None uses the crew or the tower of one that's in danger.
@@ -231,9 +232,8 @@ These are proved of what goes into a plan, and what's made from it:
   one name, an unknown place, a route from a place to itself, or two times for one route.
 - `as_of` gives each job the promise that names it, which has begun just if it climbs before `now`.
   It fails just for an unknown job or crew, or two rows for one job.
-- The report has one row for each job. A booked job's row has the plan's crew and times, and a begun
-  job's has its status, `descend_by` and minutes to spare. There's also a row for each change, with
-  its reason.
+- The command's report has one row for each job, and one for each broken promise. Each row has the
+  plan's crew and times, including a recalled crew's `descend_by` and minutes to spare.
 
 The proofs start at the library's values and stop at the report's rows. They cover calls that
 return, and don't show that every call does. Overflow and indexes that aren't proved safe are
@@ -242,11 +242,13 @@ it starts.
 
 These are only tested:
 - Reading JSON and timestamps, which fault a refusal names, and the exit codes.
-- The order of the report's rows and of `clashes_with`, the words for each reason, and printing the
-  text or the JSON. That includes putting the crews in danger first.
+- That the command gives each status and reason its right name. For example, it's proved that `plan`
+  finds each crew that's in danger, but only tested that the command shows it as `in_danger`.
+- The order of the report's rows and of `clashes_with`, the explanations, and printing the text or
+  the JSON. That includes putting the crews in danger first.
 - Which begun visit counts as a crew's last, if two climbed at the same minute.
-- Which hazard is named, if a window closes for more than one.
-- Which other ways the search tries, and so how much they gain. The tests have small farms that fit
+- Which wind or gap is blamed, if a window closes for more than one.
+- Which other orders and crews are tried, and so what they gain. The tests have small farms that fit
   only in the tenth order, only in the eleventh, or only by freeing a specialist.
 - That taking the less urgent jobs that haven't begun out of a request changes no other job's start,
   and saves no other job's promise.
