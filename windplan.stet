@@ -48,7 +48,7 @@ pub type PromiseError = request.PromiseError
 // What a plan holds.
 pub type Outcome = planner.Outcome
 pub type Visit = planner.Visit
-pub type Begun = request.Begun
+pub type Begun = progress.Begun
 pub type Status = progress.Status
 pub type Reason = reasons.Reason
 pub type NearMiss = reasons.NearMiss

@@ -1,5 +1,6 @@
 // Finds the visits that stand in the way of a booking.
-import ./request { Begun, Booking, Request }
+import ./progress { Begun }
+import ./request { Booking, Request }
 import ./rules { is_obstacle }
 import ./timeline { Span }
 

@@ -5,10 +5,10 @@ import ./crews { Crew, Shift }
 import ./forecast { Forecast, Reading, Speed }
 import ./jobs { Job, Stage }
 import ./planner { Outcome, Visit, changes, plan }
-import ./progress { Status }
+import ./progress { Begun, Status }
 import ./promises { Breach, Change }
 import ./reasons { Reason }
-import ./request { Begun, Booking, Promise, Request }
+import ./request { Booking, Promise, Request }
 import ./site { Route, Site }
 
 const horizon = 70

@@ -2,12 +2,12 @@
 import ./booking { Openings }
 import ./forecast { Forecast, calm_is_harmless }
 import ./jobs { Job }
-import ./progress { is_borne_out, is_true_status, status_is_borne_out }
+import ./progress { Begun, is_borne_out, is_true_status, status_is_borne_out }
 import ./promises {
   Change, accounts_for_promises, broken_promises, honored_or_listed, lists_breaches,
 }
 import ./reasons { Reason, explain, is_true }
-import ./request { Begun, Booking, Request }
+import ./request { Booking, Request }
 import ./rules { honors_promise, is_served_fairly, is_sound, settles_ties_well }
 import ./search { best_bookings }
 import ./timeline { is_since }
@@ -128,16 +128,8 @@ pub spec fn has_true_progress(request: Request, job: Int, outcome: Outcome) -> B
   :begun(visit) = outcome else return request.begun[job] is none
   request.begun[job] == visit
     and request.now is some(now)
-    and is_true_status(
-      visit.status,
-      visit.spare_minutes,
-      request.jobs[job],
-      request.forecast,
-      visit.climb_at,
-      now,
-      request.recall_margin,
-    )
-    and is_borne_out(visit.status, request.jobs[job], request.forecast, visit.climb_at, now)
+    and is_true_status(visit, request.jobs[job], request.forecast, now, request.recall_margin)
+    and is_borne_out(visit, request.jobs[job], request.forecast, now)
 }
 
 // The window closes at the first minute of the descent, or after it, that isn't calm.
@@ -183,15 +175,7 @@ fn outcome_of(openings: Openings, bookings: [Booking?], job: Size) -> Outcome {
   request = openings.request
   if request.begun[job] is some(visit) {
     proof if request.now is some(now) {
-      status_is_borne_out(
-        visit.status,
-        visit.spare_minutes,
-        request.jobs[job],
-        request.forecast,
-        visit.climb_at,
-        now,
-        request.recall_margin,
-      )
+      status_is_borne_out(visit, request.jobs[job], request.forecast, now, request.recall_margin)
     }
 
     return :begun(visit)

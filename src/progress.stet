@@ -1,7 +1,15 @@
 // How a visit that has begun stands, by the latest forecast.
 import ./forecast { Forecast, Speed, calm_is_harmless }
 import ./jobs { Job }
-import ./timeline { Minutes, Span, Times }
+import ./timeline { Minute, Minutes, Span, Times }
+
+// A promised visit that climbed before now. It's taken to be running as promised.
+pub data Begun {
+  crew: Size,
+  climb_at: Minute,
+  status: Status,
+  spare_minutes: Int = 0,  // If it's recalled, the time from `descend_by` to the last safe time.
+}
 
 // A visit gets the first of these that applies.
 pub type Status =
@@ -10,10 +18,20 @@ pub type Status =
   | recalled(descend_by: Int)  // The crew has to stop early, and start down at this minute.
   | in_danger
 
+pub spec fn is_true_status(
+  visit: Begun,
+  job: Job,
+  forecast: Forecast,
+  now: Int,
+  margin: Int,
+) -> Bool {
+  fits_forecast(visit.status, visit.spare_minutes, job, forecast, visit.climb_at, now, margin)
+}
+
 // What each status says about a visit. That includes that no status above it applies. A recalled
 // crew starts down `spare` minutes before the last safe time, which is as much of the margin as is
 // safe to take.
-pub spec fn is_true_status(
+spec fn fits_forecast(
   status: Status,
   spare: Int,
   job: Job,
@@ -62,13 +80,8 @@ spec fn can_stay_until(job: Job, forecast: Forecast, climb_at: Int, now: Int, st
 }
 
 // A crew that does as its status says meets no harmful weather from now until it's on the ground.
-pub spec fn is_borne_out(
-  status: Status,
-  job: Job,
-  forecast: Forecast,
-  climb_at: Int,
-  now: Int,
-) -> Bool {
+pub spec fn is_borne_out(visit: Begun, job: Job, forecast: Forecast, now: Int) -> Bool {
+  (status, climb_at) = (visit.status, visit.climb_at)
   work_at = climb_at + job.climb.minutes
   planned = work_at + job.work.minutes
   if status is :in_danger { return true }
@@ -91,17 +104,16 @@ spec fn is_harmless_from(forecast: Forecast, now: Int, start: Int, end: Int, lim
 }
 
 pub proof fn status_is_borne_out(
-  status: Status,
-  spare: Int,
+  visit: Begun,
   job: Job,
   forecast: Forecast,
-  climb_at: Int,
   now: Int,
   margin: Minutes,
 ) {
-  require climb_at < now, is_true_status(status, spare, job, forecast, climb_at, now, margin)
-  claim is_borne_out(status, job, forecast, climb_at, now)
+  require visit.climb_at < now, is_true_status(visit, job, forecast, now, margin)
+  claim is_borne_out(visit, job, forecast, now)
 
+  (status, climb_at) = (visit.status, visit.climb_at)
   if status is :past | :in_danger { return }
 
   // What's left of each stage is calm throughout, and so meets no harmful weather.
@@ -135,7 +147,7 @@ pub fn status_of(
   now: Int,
   margin: Minutes,
 ) -> (Status, Int) {
-  claim is_true_status(result.0, result.1, job, forecast, climb_at, now, margin)
+  claim fits_forecast(result.0, result.1, job, forecast, climb_at, now, margin)
 
   down_at = climb_at + job.minutes()
   descend_at = down_at - job.descent.minutes

@@ -6,10 +6,10 @@ import unicode
 import ./forecast { Hazard }
 import ./jobs { Job }
 import ./planner { Outcome, changes }
-import ./progress { Status }
+import ./progress { Begun, Status }
 import ./promises { Breach, Change }
 import ./reasons { NearMiss, Reason }
-import ./request { Begun, Booking, Request }
+import ./request { Booking, Request }
 import ./stamps { Stamp }
 import ./timeline { Minute }
 

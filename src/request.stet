@@ -2,20 +2,12 @@
 import ./crews { Crew, Shift }
 import ./forecast { Forecast }
 import ./jobs { Job }
-import ./progress { Status, is_true_status, status_of }
+import ./progress { Begun, is_true_status, status_of }
 import ./site { Site }
 import ./timeline { Minute, Minutes }
 
 // `crew` is a position in the request's crews, and `start` is the minute when the climb begins.
 pub data Booking { crew: Size, start: Int }
-
-// A promised visit that climbed before now. It's taken to be running as promised.
-pub data Begun {
-  crew: Size,
-  climb_at: Minute,
-  status: Status,
-  spare_minutes: Int = 0,  // If it's recalled, the time from `descend_by` to the last safe time.
-}
 
 // A plan names each job and crew by its position in these lists.
 pub type Request {
@@ -35,15 +27,7 @@ pub type Request {
       visit.crew < @crews.size
         and @now is some(now)
         and visit.climb_at < now
-        and is_true_status(
-          visit.status,
-          visit.spare_minutes,
-          @jobs[job],
-          @forecast,
-          visit.climb_at,
-          now,
-          @recall_margin,
-        )
+        and is_true_status(visit, @jobs[job], @forecast, now, @recall_margin)
     }
   }
 
