@@ -1,5 +1,5 @@
-// The cases that came with the tickets for replanning and for the recall margin, from the request's
-// JSON to the plan that's printed.
+// The cases that came with the tickets about replanning, from the request's JSON to the plan that's
+// printed.
 import json
 import ./input { InvalidRequest, read_request }
 import ./planner { plan }
@@ -13,10 +13,17 @@ fn crew(name: Str, skills: Str = "", end: Str = "17:00") -> Text {
     + "'shifts':[\{'start':{at("07:00")},'end':{at(end)}}]}"
 }
 
-fn job(name: Str, turbine: Str, priority: Int, work: Int, skills: Str = "") -> Text {
+fn job(
+  name: Str,
+  turbine: Str,
+  priority: Int,
+  work: Int,
+  skills: Str = "",
+  work_limit: Int = 10,
+) -> Text {
   ladder = "\{'minutes':20,'wind_limit':12}"
   "\{'name':'{name}','turbine':'{turbine}','priority':{priority},'skills':[{skills}],"
-    + "'climb':{ladder},'work':\{'minutes':{work},'wind_limit':10},'descent':{ladder}}"
+    + "'climb':{ladder},'work':\{'minutes':{work},'wind_limit':{work_limit}},'descent':{ladder}}"
 }
 
 fn row(job_name: Str, crew_name: Str, climb_at: Str) -> Text {
@@ -41,6 +48,10 @@ fn report_of(
     + "'site':\{'places':['Depot','T1','T2','T3'],'travel_minutes':15,'routes':[{routes}]},"
     + "'crews':[{crews.join(",")}],'jobs':[{jobs.join(",")}]"
     + if promised.is_empty() { "}" } else { ",'promised':[{promised.join(",")}]}" }
+  report_for(source)
+}
+
+fn report_for(source: Str) -> Report {
   request = read_request(source.replace("'", "\""))
   Report(request, plan(request))
 }
@@ -253,4 +264,73 @@ test "a negative margin is refused" {
   expect gearbox_recall(-5, "09:00") fails InvalidRequest {
     message: `"recall_margin_minutes": must be 0 to 5259491999`,
   }
+}
+
+// Alpha is the only crew, and T1 is an hour from both Depot and T2. There's a reading every 10 min
+// from 07:00 to 17:00. The wind is 5, until each item of `winds` changes it.
+fn alpha_report(
+  first_fields: Str,
+  jobs: [Text],
+  promised: Str,
+  winds: [(Text, Int)] = [],
+  alpha: Text = crew("Alpha"),
+) -> Report {
+  readings = List.filled_by(61, i => {
+    time = "{(7 + i / 6).zero_pad(2)}:{i % 6}0"
+    "\{'at':{at(time)},'wind':{winds.last_where(wind => wind.0 <= time)?.1 else 5}}"
+  })
+
+  report_for(
+    "\{{first_fields},'promised':[{promised}],"
+      + "'forecast':\{'max_step_minutes':10,'readings':[{readings.join(",")}]},"
+      + "'site':\{'places':['Depot','T1','T2','T3'],'travel_minutes':15,'routes':["
+      + "\{'from':'T1','to':'Depot','minutes':60},\{'from':'T1','to':'T2','minutes':60}]},"
+      + "'crews':[{alpha}],'jobs':[{jobs.join(",")}]}"
+  )
+}
+
+fn gearbox() -> Text { job("Gearbox", "T1", 2, 240, work_limit: 15) }
+fn fault(turbine: Str) -> Text { job("Fault", turbine, 1, 60, work_limit: 12) }
+
+// Alpha climbed at 08:00, and is due down at 12:40.
+fn gearbox_row(last_fields: Str) -> Text {
+  row("Gearbox", "Alpha", "08:00").replace("}", ",'turbine':'T1',{last_fields}}")
+}
+
+fn after_recall(landed_at: Str) -> Report {
+  alpha_report(
+    with_margin(15, "11:00"),
+    [gearbox(), fault("T2")],
+    gearbox_row("'status':'recalled','descend_by':{at("09:25")},'landed_at':{landed_at}"),
+    [("10:10", 20), ("11:10", 5)],
+  )
+}
+
+test "a crew that has landed is past, and sets out from that turbine" {
+  expect json_of(after_recall(at("09:45"))) == answer(
+    [booked("Alpha", "Fault", "T2", "12:00 12:20 13:20 13:40").replace("18:00", "17:00")],
+    [
+      "\{'crew':'Alpha','job':'Gearbox','turbine':'T1','climb_at':{at("08:00")},"
+        + "'status':'past','descend_by':null,'landed_at':{at("09:45")}}",
+    ],
+  )
+}
+
+test "landed_at is null, or a time after the climb and no later than now" {
+  expect after_recall("null").as_text().starts_with("IN DANGER:")
+  for time in ["08:01", "11:00"] {
+    expect after_recall(at(time)).as_text().ends_with("08:00): Past, and taken to be down.\n")
+  }
+}
+
+test "a landing that's too early or too late is refused by name" {
+  expect after_recall(at(each("11:01", "08:00", "07:59"))) fails InvalidRequest {
+    message: `"landed_at" for job "Gearbox" must be after "climb_at", and no later than "now"`,
+  }
+}
+
+test "a landed_at that isn't a time is refused by name" {
+  value = each("'09:45'", "'2027-03-01T09:45:30Z'", "0", "true", "[]")
+  message = after_recall(value).as_text() catch InvalidRequest(e) { e.message }
+  expect message.starts_with(`"promised[0].landed_at": `)
 }
