@@ -85,7 +85,8 @@ fn random_stage(edit rng: random.Rng, longest: Int) -> Stage {
   Stage { minutes: 1 + rng.below(longest), wind_limit: F64(5 + rng.below(7)) }
 }
 
-// The promises mostly come from a real plan. Then the wind changes, and new jobs come in.
+// The promises mostly come from a real plan. Then the wind changes, new jobs come in, and some
+// crews land early or late.
 fn random_replan(seed: u64) -> Farm {
   var farm = random_farm(seed), rng = random.new(seed +% 1)
   farm.promises = farm.promises_of(plan(farm.request())).filter(_ => rng.below(6) > 0)
@@ -101,13 +102,27 @@ fn random_replan(seed: u64) -> Farm {
   }
 
   rng.shuffle(edit farm.promises)
-  Farm { ..farm, now: rng.below(45) - 5, margin: rng.below(3) * rng.below(8) }
+  farm.now = rng.below(45) - 5
+  farm.margin = rng.below(3) * rng.below(8)
+  for edit row in farm.promises {
+    if rng.below(4) == 0 { row.landed_at = row.climb_at + 1 + rng.below(20) }
+  }
+
+  farm
+}
+
+// A landing is only known once it has happened.
+fn Farm.rows_at(self, now: Int) -> List<Promise> {
+  @promises.map(row => Promise {
+    ..row,
+    landed_at: if (row.landed_at else now) <= now { row.landed_at } else { none },
+  })
 }
 
 fn Farm.request(self) -> Request {
   site = Site.new(places, usual_travel, @routes)
   request = Request.new(Forecast.new(@readings, max_step), site, @crews, @jobs, @margin)
-  if @now is some(now) { request.as_of(now, @promises) } else { request }
+  if @now is some(now) { request.as_of(now, @rows_at(now)) } else { request }
 }
 
 fn Farm.promises_of(self, outcomes: [Outcome]) -> List<Promise> {
@@ -172,6 +187,11 @@ fn Farm.row(self, index: Int) -> Booking? {
 fn Farm.begun(self, index: Int) -> Begun? {
   (row, now) = (try @row(index), try @now)
   if row.start >= now { return none }
+  pasted = copy try @rows_at(now).first_where(each => each.job == @jobs[index].name)
+  if pasted.landed_at is some(landed_at) {
+    return Begun { crew: row.crew, climb_at: row.start, status: :past, landed_at }
+  }
+
   visit = Begun {
     crew: row.crew,
     climb_at: row.start,
@@ -221,12 +241,22 @@ fn Farm.is_open(self, crew: Int, job: Job, start: Int) -> Bool {
   })
 }
 
+// Returns when a begun job's crew landed, or else when it's due down.
+fn Farm.down_at(self, index: Int) -> Int {
+  row = @promises.first_where(each => each.job == @jobs[index].name) else panic("it has begun")
+  if row.landed_at is some(landed_at) and @now is some(now) and landed_at <= now {
+    return landed_at
+  }
+
+  row.climb_at + length(@jobs[index])
+}
+
 fn Farm.whereabouts(self, crew: Int, shift: Shift, now: Int) -> Text {
   var visited = List<(Int, Int, Int)>()
   for index, job in @jobs {
     row = @row(index) else continue
     if row.crew == crew and shift.start <= row.start < min(now, shift.end) {
-      visited.push((row.start, row.start + length(job), index))
+      visited.push((row.start, @down_at(index), index))
     }
   }
 
@@ -255,7 +285,7 @@ fn Farm.obstacles(self, outcomes: [Outcome], index: Int, crew: Int, start: Int) 
   for other, outcome in outcomes {
     turbine = @jobs[other].turbine
     if outcome is :begun(held) and (held.crew == crew or turbine == job.turbine) {
-      time_after = start - held.climb_at - length(@jobs[other])
+      time_after = start - @down_at(other)
       if held.status == :in_danger or time_after < @trip(turbine, job.turbine) { found.push(other) }
     }
 

@@ -78,10 +78,10 @@ pub fn plan(request: Request) -> List<Outcome> {
     every b in 0..result.size {
       if result[a] is :begun(first) and result[b] is :booked(second) {
         (from, to) = (request.jobs[a].turbine, request.jobs[b].turbine)
+        down_at = first.landed_at else (first.climb_at + request.jobs[a].minutes())
         if first.crew == second.crew or from == to {
           first.status is not :in_danger
-            and second.climb_at - first.climb_at - request.jobs[a].minutes()
-              >= request.site.travel(from, to)
+            and second.climb_at - down_at >= request.site.travel(from, to)
         }
       }
     }

@@ -3,12 +3,14 @@ import ./forecast { Forecast, Speed, calm_is_harmless }
 import ./jobs { Job }
 import ./timeline { Minute, Minutes, Span, Times }
 
-// A promised visit that climbed before now. It's taken to be running as promised.
+// A promised visit that climbed before now. Until it has landed, it's taken to be running as
+// promised.
 pub data Begun {
   crew: Size,
   climb_at: Minute,
   status: Status,
   spare_minutes: Int = 0,  // If it's recalled, the time from `descend_by` to the last safe time.
+  landed_at: Minute? = none,
 }
 
 // A visit gets the first of these that applies.
@@ -18,6 +20,7 @@ pub type Status =
   | recalled(descend_by: Int)  // The crew has to stop early, and start down at this minute.
   | in_danger
 
+// What the row says of a crew comes before what the forecast does.
 pub spec fn is_true_status(
   visit: Begun,
   job: Job,
@@ -25,6 +28,7 @@ pub spec fn is_true_status(
   now: Int,
   margin: Int,
 ) -> Bool {
+  if visit.landed_at is not none { return visit.status is :past and visit.spare_minutes == 0 }
   fits_forecast(visit.status, visit.spare_minutes, job, forecast, visit.climb_at, now, margin)
 }
 
@@ -85,7 +89,10 @@ pub spec fn is_borne_out(visit: Begun, job: Job, forecast: Forecast, now: Int) -
   work_at = climb_at + job.climb.minutes
   planned = work_at + job.work.minutes
   if status is :in_danger { return true }
-  if status is :past { return planned + job.descent.minutes <= now }
+  if status is :past {
+    return (visit.landed_at else (planned + job.descent.minutes)) <= now
+  }
+
   if status is :recalled(by) and not (now <= by < planned) { return false }
   descend_at = if status is :recalled(by) { by } else { planned }
   is_harmless_from(forecast, now, climb_at, min(work_at, descend_at), job.climb.wind_limit)
@@ -110,7 +117,8 @@ pub proof fn status_is_borne_out(
   now: Int,
   margin: Minutes,
 ) {
-  require visit.climb_at < now, is_true_status(visit, job, forecast, now, margin)
+  require visit.climb_at < now, (visit.landed_at else now) <= now
+  require is_true_status(visit, job, forecast, now, margin)
   claim is_borne_out(visit, job, forecast, now)
 
   (status, climb_at) = (visit.status, visit.climb_at)

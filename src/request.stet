@@ -26,7 +26,7 @@ pub type Request {
     if @begun[job] is some(visit) {
       visit.crew < @crews.size
         and @now is some(now)
-        and visit.climb_at < now
+        and visit.climb_at < (visit.landed_at else now) <= now
         and is_true_status(visit, @jobs[job], @forecast, now, @recall_margin)
     }
   }
@@ -103,7 +103,12 @@ pub fn Request.new(
 }
 
 // A visit that an earlier plan gave to a crew. It goes by names, since the lists may have changed.
-pub data Promise { job: Text, crew: Text, climb_at: Minute }
+pub data Promise {
+  job: Text,
+  crew: Text,
+  climb_at: Minute,
+  landed_at: Minute? = none,  // When the crew was back on the ground, if that's known.
+}
 
 pub type PromiseError =
   | unknown_job(Text)
@@ -125,6 +130,19 @@ pub fn Request.as_of(take self, now: Minute, promises: [Promise]) -> Request fai
   // Each job has the promise that names it, or none.
   claim if succeeds {
     every job in 0..result.jobs.size { (old self).is_promised(promises, job, result.row(job)) }
+  }
+
+  // A crew that's known to be down is never shown as aloft.
+  claim if succeeds {
+    every promise in promises {
+      every job in 0..result.jobs.size {
+        if result.jobs[job].name == promise.job and promise.landed_at is not none {
+          result.begun[job] is some(visit)
+            and visit.status is :past
+            and visit.landed_at == promise.landed_at
+        }
+      }
+    }
   }
 
   rows = @rows_by_job(promises)

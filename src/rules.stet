@@ -36,15 +36,16 @@ pub spec fn clash(
     and theirs.start + b.minutes() + request.site.travel(b.turbine, a.turbine) > booking.start
 }
 
-// A begun rival keeps its crew and its tower until it's due down, and the crew has had time to
-// travel. If it's in danger, it keeps them for good.
+// A begun rival keeps its crew and its tower until it has landed, or else is due down, and the crew
+// has had time to travel. If it's in danger, it keeps them for good.
 pub spec fn is_held_by(request: Request, job: Int, booking: Booking, rival: Int) -> Bool {
   if not (0 <= job < request.jobs.size and 0 <= rival < request.jobs.size) { return false }
   visit = request.begun[rival] else return false
   (a, b) = (request.jobs[job], request.jobs[rival])
+  down_at = visit.landed_at else (visit.climb_at + b.minutes())
   (booking.crew == visit.crew or a.turbine == b.turbine)
     and (visit.status is :in_danger
-      or booking.start < visit.climb_at + b.minutes() + request.site.travel(b.turbine, a.turbine))
+      or booking.start < down_at + request.site.travel(b.turbine, a.turbine))
 }
 
 pub spec fn is_held(request: Request, job: Int, booking: Booking) -> Bool {
