@@ -15,7 +15,8 @@
    crew that goes up always has time to get back down.
 2. Nobody is booked up a tower during a gap in the forecast, before it starts or after it ends.
 3. No crew is booked in two places at once, or short of time to travel between turbines. A begun
-   visit holds its crew and tower until its planned down time, or for good if it's in danger.
+   visit holds its crew and tower until its `landed_at`, or else its planned down time, or for good
+   if it's in danger.
 4. A crew is booked only for jobs that it has the skills for, and that fit in one of its shifts.
 5. No job is left out or made to wait, unless the weather, the crews, a begun visit or a job that is
    at least as urgent stands in its way, or it's keeping its promised time. Less urgent jobs that

@@ -14,9 +14,12 @@ pub fn clashing_starts(request: Request, job: Size, rival: Size, rival_start: In
   }
 }
 
-// The same, for a rival that has begun. Even one that's recalled holds on until its planned time.
+// The same, for a rival that has begun. Even one that's recalled holds on until it has landed, or
+// is due down.
 pub fn held_starts(request: Request, job: Size, rival: Size, visit: Begun) -> Span {
-  released = clashing_starts(request, job, rival, visit.climb_at).end
+  a = request.jobs[job]
+  b = request.jobs[rival]
+  released = visit.down_at(b) + request.site.travel(b.turbine, a.turbine)
   Span {
     start: Int.min_value(),
     end: if visit.status is :in_danger { Int.max_value() } else { released },

@@ -29,11 +29,12 @@ data CrewInput { name: Text, base: Text, skills: List<Text> = [], shifts: List<S
 data ShiftInput { start: Stamp, end: Stamp }
   where start.minute < end.minute, "must end after it starts"
 
-// The fields after `climb_at` are ignored. They let a plan's rows be pasted as they are.
+// The fields after `landed_at` are ignored. They let a plan's rows be pasted as they are.
 data PromiseInput {
   job: Text,
   crew: Text,
   climb_at: Stamp,
+  landed_at: Stamp?,
   turbine: RawJson?,
   work_at: RawJson?,
   descend_at: RawJson?,
@@ -82,7 +83,12 @@ fn request_of(input: Input) -> Request {
 }
 
 fn promise_of(input: PromiseInput) -> Promise {
-  Promise { job: input.job, crew: input.crew, climb_at: input.climb_at.minute }
+  Promise {
+    job: input.job,
+    crew: input.crew,
+    climb_at: input.climb_at.minute,
+    landed_at: input.landed_at?.minute,
+  }
 }
 
 fn crew_of(input: CrewInput) -> Crew {
@@ -114,5 +120,7 @@ fn describe_promise_error(problem: PromiseError) -> Text {
     :unknown_job(job) => "a promise names job \"{job}\", which isn't in jobs"
     :unknown_crew(job, crew) => "job \"{job}\" is promised to \"{crew}\", which isn't in crews"
     :repeated_promise(job) => "job \"{job}\" is promised twice"
+    :impossible_landing(job) =>
+      "\"landed_at\" for job \"{job}\" must be after \"climb_at\", and no later than \"now\""
   }
 }

@@ -3,6 +3,9 @@ import ./forecast { Forecast, Speed, calm_is_harmless }
 import ./jobs { Job }
 import ./timeline { Minute, Minutes, Span, Times }
 
+// What a request says of a job's promised visit. `crew` is a position in the request's crews.
+pub data Row { crew: Size, climb_at: Int, landed_at: Minute? = none }
+
 // A promised visit that climbed before now. Until it has landed, it's taken to be running as
 // promised.
 pub data Begun {
@@ -146,8 +149,24 @@ proof fn rest_is_harmless(forecast: Forecast, now: Int, start: Int, end: Int, li
   if max(now, start) < end { calm_is_harmless(forecast, max(now, start), end, limit) }
 }
 
-// Returns the status, and the minutes that a recalled crew has to spare. The weather before `now`
-// makes no difference, since the crew has already been through it.
+pub fn begun_visit(row: Row, job: Job, forecast: Forecast, now: Int, margin: Minutes) -> Begun {
+  claim result.row() == row and is_true_status(result, job, forecast, now, margin)
+
+  visit = Begun { crew: row.crew, climb_at: row.climb_at, status: :past, landed_at: row.landed_at }
+  if row.landed_at is not none { return visit }
+  (status, spare_minutes) = status_of(job, forecast, row.climb_at, now, margin)
+  Begun { ..visit, status, spare_minutes }
+}
+
+internal spec fn Begun.row(self) -> Row {
+  Row { crew: @crew, climb_at: @climb_at, landed_at: @landed_at }
+}
+
+// Returns when the crew landed, or else when it's due down.
+pub fn Begun.down_at(self, job: Job) -> Int { @landed_at else (@climb_at + job.minutes()) }
+
+// Returns the status by the forecast, and the minutes that a recalled crew has to spare. The
+// weather before `now` makes no difference, since the crew has already been through it.
 pub fn status_of(
   job: Job,
   forecast: Forecast,

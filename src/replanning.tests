@@ -89,7 +89,7 @@ fn begun(
   descend_by: Str = "null",
 ) -> Text {
   "\{'crew':'{crew_name}','job':'{job_name}','turbine':'{turbine}','climb_at':{at("07:15")},"
-    + "'status':'{status}','descend_by':{descend_by}}"
+    + "'status':'{status}','descend_by':{descend_by},'landed_at':null}"
 }
 
 fn change(crew_name: Str, job_name: Str, climb_at: Str, why: Str, rivals: Str = "") -> Text {

@@ -45,6 +45,7 @@ pub data BegunRow {
   climb_at: Stamp,
   status: StatusCode,
   descend_by: Stamp?,
+  landed_at: Stamp?,
   spare_minutes: Int = 0,
 }
 
@@ -114,6 +115,7 @@ pub fn Report.new(request: Request, outcomes: [Outcome]) -> Report {
         climb_at: Stamp { minute: visit.climb_at },
         status: status_code(visit.status),
         descend_by: if visit.status is :recalled(by) { stamp(by) } else { none },
+        landed_at: visit.landed_at.map(minute => Stamp { minute }),
         spare_minutes: visit.spare_minutes,
       })
     }
@@ -154,6 +156,7 @@ spec fn BegunRow.shows(self, request: Request, job: Job, visit: Begun) -> Bool {
     and request.crews.get(visit.crew)?.name == @crew
     and @climb_at.minute == visit.climb_at
     and @status == status_code(visit.status)
+    and @landed_at?.minute == visit.landed_at
     and @spare_minutes == visit.spare_minutes
     and if visit.status is :recalled(by) { @descend_by?.minute == by } else { @descend_by is none }
 }

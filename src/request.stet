@@ -2,7 +2,7 @@
 import ./crews { Crew, Shift }
 import ./forecast { Forecast }
 import ./jobs { Job }
-import ./progress { Begun, is_true_status, status_of }
+import ./progress { Begun, Row, begun_visit, is_true_status }
 import ./site { Site }
 import ./timeline { Minute, Minutes }
 
@@ -114,10 +114,11 @@ pub type PromiseError =
   | unknown_job(Text)
   | unknown_crew(job: Text, crew: Text)
   | repeated_promise(job: Text)
+  | impossible_landing(job: Text)  // Its `landed_at` isn't after its climb, or is after now.
 
 // Returns the request to be replanned at `now`. The promises replace any that it had.
 pub fn Request.as_of(take self, now: Minute, promises: [Promise]) -> Request fails PromiseError {
-  claim succeeds == (old self).can_promise(promises)
+  claim succeeds == (old self).can_promise(now, promises)
   claim if succeeds {
     identical(result.forecast, old @forecast)
       and identical(result.site, old @site)
@@ -145,16 +146,19 @@ pub fn Request.as_of(take self, now: Minute, promises: [Promise]) -> Request fai
     }
   }
 
-  rows = @rows_by_job(promises)
+  rows = @rows_by_job(now, promises)
   begun = List<Begun?>.filled_by(rows.size, job => {
     row = try rows[job]
-    if row.start >= now { return none }
-    (status, spare_minutes) = status_of(@jobs[job], @forecast, row.start, now, @recall_margin)
-    Begun { crew: row.crew, climb_at: row.start, status, spare_minutes }
+    if row.climb_at >= now { return none }
+    begun_visit(row, @jobs[job], @forecast, now, @recall_margin)
   })
 
-  promised =
-    List<Booking?>.filled_by(rows.size, job => if begun[job] is none { rows[job] } else { none })
+  promised = List<Booking?>.filled_by(rows.size, job => {
+    row = try rows[job]
+    if row.climb_at < now { return none }
+    Booking { crew: row.crew, start: row.climb_at }
+  })
+
   Request { ..self, now, begun, promised }
 }
 
@@ -177,37 +181,44 @@ pub proof fn margin_moves_only_recalls(plain: Request, cautious: Request, job: S
 }
 
 // The job's promise, whether or not it has begun.
-pub spec fn Request.row(self, job: Int) -> Booking? {
+internal spec fn Request.row(self, job: Int) -> Row? {
   if not (0 <= job < @jobs.size) { return none }
-  visit = @begun[job] else return @promised[job]
-  Booking { crew: visit.crew, start: visit.climb_at }
+  if @begun[job] is some(visit) { return visit.row() }
+  promise = try @promised[job]
+  Row { crew: promise.crew, climb_at: promise.start }
 }
 
-spec fn Request.can_promise(self, promises: [Promise]) -> Bool {
+spec fn Request.can_promise(self, now: Int, promises: [Promise]) -> Bool {
   promises.all_distinct(promise => promise.job) and every promise in promises {
     (any job in @jobs { job.name == promise.job })
-      and any crew in @crews { crew.name == promise.crew }
+      and (any crew in @crews { crew.name == promise.crew })
+      and if promise.landed_at is some(landed_at) {
+        promise.climb_at < landed_at <= now
+      } else {
+        true
+      }
   }
 }
 
-spec fn Request.is_promised(self, promises: [Promise], job: Int, row: Booking?) -> Bool {
+spec fn Request.is_promised(self, promises: [Promise], job: Int, found: Row?) -> Bool {
   if not (0 <= job < @jobs.size) { return false }
-  booking = row else return every promise in promises { promise.job != @jobs[job].name }
-  booking.crew < @crews.size and any promise in promises {
+  row = found else return every promise in promises { promise.job != @jobs[job].name }
+  row.crew < @crews.size and any promise in promises {
     promise.job == @jobs[job].name
-      and promise.crew == @crews[booking.crew].name
-      and promise.climb_at == booking.start
+      and promise.crew == @crews[row.crew].name
+      and promise.climb_at == row.climb_at
+      and promise.landed_at == row.landed_at
   }
 }
 
-fn Request.rows_by_job(self, promises: [Promise]) -> List<Booking?> fails PromiseError {
-  claim succeeds == @can_promise(promises)
+fn Request.rows_by_job(self, now: Int, promises: [Promise]) -> List<Row?> fails PromiseError {
+  claim succeeds == @can_promise(now, promises)
   claim if succeeds {
     result.size == @jobs.size
       and every job in 0..result.size { @is_promised(promises, job, result[job]) }
   }
 
-  var rows = List<Booking?>.filled(@jobs.size, none)
+  var rows = List<Row?>.filled(@jobs.size, none)
   for done, promise in promises {
     invariant every job in 0..rows.size { @is_promised(promises[..done], job, rows[job]) }
 
@@ -216,7 +227,11 @@ fn Request.rows_by_job(self, promises: [Promise]) -> List<Booking?> fails Promis
     crew = @crews.find_where(each => each.name == promise.crew)
       else fail PromiseError.unknown_crew(promise.job, promise.crew)
     if rows[job] is not none { fail PromiseError.repeated_promise(promise.job) }
-    rows[job] = Booking { crew, start: promise.climb_at }
+    if promise.landed_at is some(landed_at) and not (promise.climb_at < landed_at <= now) {
+      fail PromiseError.impossible_landing(promise.job)
+    }
+
+    rows[job] = Row { crew, climb_at: promise.climb_at, landed_at: promise.landed_at }
   }
 
   rows
@@ -253,7 +268,7 @@ pub fn Request.origin(self, crew: Size, shift: Shift) -> Text {
     }
 
     visit = row else continue
-    rank = (Int(visit.climb_at), @jobs[job].minutes())
+    rank = (Int(visit.climb_at), visit.down_at(@jobs[job]) - visit.climb_at)
     if visit.crew == crew and latest <= rank and visit.climb_at < shift.end {
       last = job
       latest = rank

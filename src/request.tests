@@ -55,3 +55,10 @@ test "a crew sets out from its last begun visit of the shift, or else from its b
     expect later.origin(ada, shift) == origin and later.origin(1, shift) == "quay"
   }
 }
+
+test "of two visits that climbed together, the last is the one that landed later" {
+  jobs = [sample_job("short", "T1"), sample_job("long", "T2", work: 90)]
+  rows = [promise("short", "Ada", 10), Promise { ..promise("long", "Ada", 10), landed_at: 50 }]
+  request = request_of([sample_crew("Ada")], jobs).as_of(400, rows)
+  expect request.origin(0, request.crews[0].shifts[0]) == "T1"
+}
