@@ -334,3 +334,39 @@ test "a landed_at that isn't a time is refused by name" {
   message = after_recall(value).as_text() catch InvalidRequest(e) { e.message }
   expect message.starts_with(`"promised[0].landed_at": `)
 }
+
+// There's no way down from 08:50 until after Alpha is due down.
+fn in_the_storm(now: Str, last_fields: Str) -> Report {
+  alpha_report("'now':{at(now)}", [gearbox(), fault("T1")], gearbox_row(last_fields), [
+    ("09:00", 20),
+    ("13:10", 5),
+  ])
+}
+
+test "a crew that's pasted back as in danger stays so, once it's due down" {
+  status = each("in_danger", `in\u005fdanger`)
+  expect in_the_storm("12:40", "'status':'{status}','descend_by':null").as_text() == """
+    IN DANGER:
+    - Alpha at T1 (Gearbox, climbed 2027-03-01 08:00): It was in danger, and isn't known to be down.
+
+    Booked 0 of 1 job not begun before 2027-03-01 12:40. Times are in UTC.
+
+    Left out:
+    - Fault (priority 1): Every opening from 2027-03-01 12:40 on clashes with work that has begun or is at least as urgent. The first, with Alpha at 2027-03-01 13:10, clashes with: Gearbox.
+
+    """
+}
+
+test "a row's status counts only if it's in_danger, and the crew is due down but hasn't landed" {
+  past = "Past, and taken to be down."
+  for (now, fields, ending) in [
+    ("12:39", "'status':'in_danger'", "The forecast shows no safe way down."),
+    ("08:10", "'status':'in_danger'", "08:30 UTC, the last safe time."),
+    ("12:40", "'status':'in_danger','landed_at':'2027-03-01T12:40:00Z'", past),
+    ("12:40", "'status':'recalled'", past),
+    ("12:40", "'status':['in_danger']", past),
+    ("12:40", "'status':null", past),
+  ] {
+    expect in_the_storm(now, fields).as_text().contains("{ending}\n")
+  }
+}
