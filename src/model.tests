@@ -86,7 +86,7 @@ fn random_stage(edit rng: random.Rng, longest: Int) -> Stage {
 }
 
 // The promises mostly come from a real plan. Then the wind changes, new jobs come in, and some
-// crews land early or late.
+// crews land early or late, or were in danger.
 fn random_replan(seed: u64) -> Farm {
   var farm = random_farm(seed), rng = random.new(seed +% 1)
   farm.promises = farm.promises_of(plan(farm.request())).filter(_ => rng.below(6) > 0)
@@ -106,6 +106,7 @@ fn random_replan(seed: u64) -> Farm {
   farm.margin = rng.below(3) * rng.below(8)
   for edit row in farm.promises {
     if rng.below(4) == 0 { row.landed_at = row.climb_at + 1 + rng.below(20) }
+    row.was_in_danger = rng.below(8) == 0
   }
 
   farm
@@ -188,16 +189,16 @@ fn Farm.begun(self, index: Int) -> Begun? {
   (row, now) = (try @row(index), try @now)
   if row.start >= now { return none }
   pasted = copy try @rows_at(now).first_where(each => each.job == @jobs[index].name)
-  if pasted.landed_at is some(landed_at) {
-    return Begun { crew: row.crew, climb_at: row.start, status: :past, landed_at }
-  }
-
   visit = Begun {
     crew: row.crew,
     climb_at: row.start,
     status: @status(@jobs[index], row.start, now),
+    landed_at: pasted.landed_at,
+    was_in_danger: pasted.was_in_danger,
   }
 
+  if pasted.landed_at is not none { return Begun { ..visit, status: :past } }
+  if pasted.was_in_danger and visit.status == :past { return Begun { ..visit, status: :in_danger } }
   :recalled(latest) = visit.status else return visit
   var stop = max(now, latest - @margin)
   while not @gets_down(@jobs[index], row.start, now, stop) { stop += 1 }

@@ -14,6 +14,7 @@ pub data Begun {
   status: Status,
   spare_minutes: Int = 0,  // If it's recalled, the time from `descend_by` to the last safe time.
   landed_at: Minute? = none,
+  was_in_danger: Bool = false,
 }
 
 // A visit gets the first of these that applies.
@@ -32,6 +33,10 @@ pub spec fn is_true_status(
   margin: Int,
 ) -> Bool {
   if visit.landed_at is not none { return visit.status is :past and visit.spare_minutes == 0 }
+  if visit.was_in_danger and visit.climb_at + job.minutes() <= now {
+    return visit.status is :in_danger and visit.spare_minutes == 0
+  }
+
   fits_forecast(visit.status, visit.spare_minutes, job, forecast, visit.climb_at, now, margin)
 }
 

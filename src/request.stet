@@ -107,7 +107,8 @@ pub data Promise {
   job: Text,
   crew: Text,
   climb_at: Minute,
-  landed_at: Minute? = none,  // When the crew was back on the ground, if that's known.
+  landed_at: Minute? = none,    // When the crew was back on the ground, if that's known.
+  was_in_danger: Bool = false,  // The earlier plan showed it as in danger.
 }
 
 pub type PromiseError =
@@ -141,6 +142,17 @@ pub fn Request.as_of(take self, now: Minute, promises: [Promise]) -> Request fai
           result.begun[job] is some(visit)
             and visit.status is :past
             and visit.landed_at == promise.landed_at
+        }
+      }
+    }
+  }
+
+  // A crew that was in danger is never shown as past, unless it's known to be down.
+  claim if succeeds {
+    every promise in promises {
+      every job in 0..result.jobs.size {
+        if result.jobs[job].name == promise.job and result.begun[job] is some(visit) {
+          if promise.was_in_danger and visit.status is :past { promise.landed_at is not none }
         }
       }
     }
