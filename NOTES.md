@@ -29,6 +29,7 @@
    is.
 10. The recall margin changes nothing but a recalled crew's time to start down. That time is never
     before `now`, or later than it would be without the margin. A margin of 0 is the same as none.
+11. A crew pasted back as in danger is never shown as past without `landed_at`.
 
 ## Other rules
 - Wind exactly at a limit is too strong.

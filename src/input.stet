@@ -29,18 +29,18 @@ data CrewInput { name: Text, base: Text, skills: List<Text> = [], shifts: List<S
 data ShiftInput { start: Stamp, end: Stamp }
   where start.minute < end.minute, "must end after it starts"
 
-// The fields after `landed_at` are ignored. They let a plan's rows be pasted as they are.
+// The fields after `status` are ignored. They let a plan's rows be pasted as they are.
 data PromiseInput {
   job: Text,
   crew: Text,
   climb_at: Stamp,
   landed_at: Stamp?,
+  status: RawJson?,  // Any value but "in_danger" is ignored too.
   turbine: RawJson?,
   work_at: RawJson?,
   descend_at: RawJson?,
   down_at: RawJson?,
   window_closes: RawJson?,
-  status: RawJson?,
   descend_by: RawJson?,
 }
 
@@ -88,6 +88,8 @@ fn promise_of(input: PromiseInput) -> Promise {
     crew: input.crew,
     climb_at: input.climb_at.minute,
     landed_at: input.landed_at?.minute,
+    was_in_danger: input.status is some(status)
+      and json.try_decode<Text>(status.text()) == "in_danger",
   }
 }
 

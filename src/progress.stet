@@ -4,7 +4,7 @@ import ./jobs { Job }
 import ./timeline { Minute, Minutes, Span, Times }
 
 // What a request says of a job's promised visit. `crew` is a position in the request's crews.
-pub data Row { crew: Size, climb_at: Int, landed_at: Minute? = none }
+pub data Row { crew: Size, climb_at: Int, landed_at: Minute? = none, was_in_danger: Bool = false }
 
 // A promised visit that climbed before now. Until it has landed, it's taken to be running as
 // promised.
@@ -22,7 +22,7 @@ pub type Status =
   | past
   | under_way
   | recalled(descend_by: Int)  // The crew has to stop early, and start down at this minute.
-  | in_danger
+  | in_danger  // There's no safe way down, or it was in danger and isn't known to be down.
 
 // What the row says of a crew comes before what the forecast does.
 pub spec fn is_true_status(
@@ -157,14 +157,22 @@ proof fn rest_is_harmless(forecast: Forecast, now: Int, start: Int, end: Int, li
 pub fn begun_visit(row: Row, job: Job, forecast: Forecast, now: Int, margin: Minutes) -> Begun {
   claim result.row() == row and is_true_status(result, job, forecast, now, margin)
 
-  visit = Begun { crew: row.crew, climb_at: row.climb_at, status: :past, landed_at: row.landed_at }
+  visit = Begun {
+    crew: row.crew,
+    climb_at: row.climb_at,
+    status: :past,
+    landed_at: row.landed_at,
+    was_in_danger: row.was_in_danger,
+  }
+
   if row.landed_at is not none { return visit }
   (status, spare_minutes) = status_of(job, forecast, row.climb_at, now, margin)
+  if status is :past and row.was_in_danger { return Begun { ..visit, status: :in_danger } }
   Begun { ..visit, status, spare_minutes }
 }
 
 internal spec fn Begun.row(self) -> Row {
-  Row { crew: @crew, climb_at: @climb_at, landed_at: @landed_at }
+  Row { crew: @crew, climb_at: @climb_at, landed_at: @landed_at, was_in_danger: @was_in_danger }
 }
 
 // Returns when the crew landed, or else when it's due down.

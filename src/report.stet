@@ -47,11 +47,13 @@ pub data BegunRow {
   descend_by: Stamp?,
   landed_at: Stamp?,
   spare_minutes: Int = 0,
+  is_due_down: Bool = false,
 }
 
 pub BegunRow is Json {
   writes_null = true
   skip spare_minutes
+  skip is_due_down
 }
 
 pub type StatusCode = past | under_way | recalled | in_danger
@@ -117,6 +119,7 @@ pub fn Report.new(request: Request, outcomes: [Outcome]) -> Report {
         descend_by: if visit.status is :recalled(by) { stamp(by) } else { none },
         landed_at: visit.landed_at.map(minute => Stamp { minute }),
         spare_minutes: visit.spare_minutes,
+        is_due_down: request.now is some(now) and visit.down_at(job) <= now,
       })
     }
   }
@@ -312,6 +315,7 @@ fn Report.begun_lines(self, statuses: [StatusCode]) -> List<Text> {
 
 fn describe_begun(row: BegunRow) -> Text {
   news: Text = match row.status {
+    :in_danger if row.is_due_down => "It was in danger, and isn't known to be down."
     :in_danger => "The forecast shows no safe way down."
     :recalled => {
       // An earlier descent may not be safe, so this doesn't say "by".

@@ -129,9 +129,10 @@ pub fn Request.as_of(take self, now: Minute, promises: [Promise]) -> Request fai
       and result.now == now
   }
 
-  // Each job has the promise that names it, or none.
+  // Each job has the promise that names it, or none. Only one that has begun can have been in
+  // danger.
   claim if succeeds {
-    every job in 0..result.jobs.size { (old self).is_promised(promises, job, result.row(job)) }
+    every job in 0..result.jobs.size { (old self).is_promised(now, promises, job, result.row(job)) }
   }
 
   // A crew that's known to be down is never shown as aloft.
@@ -212,7 +213,7 @@ spec fn Request.can_promise(self, now: Int, promises: [Promise]) -> Bool {
   }
 }
 
-spec fn Request.is_promised(self, promises: [Promise], job: Int, found: Row?) -> Bool {
+spec fn Request.is_promised(self, now: Int, promises: [Promise], job: Int, found: Row?) -> Bool {
   if not (0 <= job < @jobs.size) { return false }
   row = found else return every promise in promises { promise.job != @jobs[job].name }
   row.crew < @crews.size and any promise in promises {
@@ -220,6 +221,7 @@ spec fn Request.is_promised(self, promises: [Promise], job: Int, found: Row?) ->
       and promise.crew == @crews[row.crew].name
       and promise.climb_at == row.climb_at
       and promise.landed_at == row.landed_at
+      and (now <= row.climb_at or promise.was_in_danger == row.was_in_danger)
   }
 }
 
@@ -227,12 +229,12 @@ fn Request.rows_by_job(self, now: Int, promises: [Promise]) -> List<Row?> fails 
   claim succeeds == @can_promise(now, promises)
   claim if succeeds {
     result.size == @jobs.size
-      and every job in 0..result.size { @is_promised(promises, job, result[job]) }
+      and every job in 0..result.size { @is_promised(now, promises, job, result[job]) }
   }
 
   var rows = List<Row?>.filled(@jobs.size, none)
   for done, promise in promises {
-    invariant every job in 0..rows.size { @is_promised(promises[..done], job, rows[job]) }
+    invariant every job in 0..rows.size { @is_promised(now, promises[..done], job, rows[job]) }
 
     job = @jobs.find_where(each => each.name == promise.job)
       else fail PromiseError.unknown_job(promise.job)
@@ -243,7 +245,12 @@ fn Request.rows_by_job(self, now: Int, promises: [Promise]) -> List<Row?> fails 
       fail PromiseError.impossible_landing(promise.job)
     }
 
-    rows[job] = Row { crew, climb_at: promise.climb_at, landed_at: promise.landed_at }
+    rows[job] = Row {
+      crew,
+      climb_at: promise.climb_at,
+      landed_at: promise.landed_at,
+      was_in_danger: promise.was_in_danger,
+    }
   }
 
   rows
