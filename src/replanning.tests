@@ -370,3 +370,22 @@ test "a row's status counts only if it's in_danger, and the crew is due down but
     expect in_the_storm(now, fields).as_text().contains("{ending}\n")
   }
 }
+
+// It's safe to start down from 09:00 to 09:30, and then only at 10:10.
+test "the time to spare comes from one unbroken run of safe times" {
+  (margin, ending) =
+    each((40, "09:00 UTC, with 30 min to spare."), (15, "09:15 UTC, with 15 min to spare."))
+  report = alpha_report(
+    with_margin(margin, "09:00"),
+    [gearbox()],
+    row("Gearbox", "Alpha", "08:00"),
+    [("10:00", 13), ("10:10", 5), ("10:40", 20)],
+  )
+  expect report.as_text() == """
+    Recalled:
+    - Alpha at T1 (Gearbox, climbed 2027-03-01 08:00): Start down at 2027-03-01 {ending}
+
+    Booked 0 of 0 jobs not begun before 2027-03-01 09:00. Times are in UTC.
+
+    """
+}
