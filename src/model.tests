@@ -200,9 +200,20 @@ fn Farm.begun(self, index: Int) -> Begun? {
   if pasted.landed_at is not none { return Begun { ..visit, status: :past } }
   if pasted.was_in_danger and visit.status == :past { return Begun { ..visit, status: :in_danger } }
   :recalled(latest) = visit.status else return visit
-  var stop = max(now, latest - @margin)
-  while not @gets_down(@jobs[index], row.start, now, stop) { stop += 1 }
-  Begun { ..visit, status: :recalled(stop), spare_minutes: latest - stop }
+  var best = visit, run_start = now
+  for stop in now..latest + 1 {
+    if not @gets_down(@jobs[index], row.start, now, stop) {
+      run_start = stop + 1
+      continue
+    }
+
+    spare_minutes = min(@margin, stop - run_start)
+    if spare_minutes >= best.spare_minutes {
+      best = Begun { ..visit, status: :recalled(stop - spare_minutes), spare_minutes }
+    }
+  }
+
+  best
 }
 
 fn Farm.status(self, job: Job, climb_at: Int, now: Int) -> Status {
@@ -522,10 +533,16 @@ fn check_margin(farm: Farm, margin: Int) -> List<Text> {
     if outcome is :begun(visit) and visit.status is :recalled(latest) and farm.now is some(now) {
       :begun(called) = after[index] else panic("the visit has still begun")
       :recalled(by) = called.status else panic("the crew is still recalled")
-      expect now <= by <= latest and farm.gets_down(farm.jobs[index], visit.climb_at, now, by)
-      expect called == Begun { ..visit, status: :recalled(by), spare_minutes: latest - by }
+      last = by + called.spare_minutes
+      expect now <= by <= last <= min(latest, by + margin)
+      for stop in by..=last {
+        expect farm.gets_down(farm.jobs[index], visit.climb_at, now, stop)
+      }
+
+      expect called == Begun { ..visit, status: :recalled(by), spare_minutes: last - by }
       expect called == cautious.begun(index)
-      names.push(if by == latest - margin { "whole" } else if by == now { "now" } else { "wind" })
+      names.push(if last - by == margin { "whole" } else if by == now { "now" } else { "wind" })
+      if last < latest { names.push("an earlier run") }
     } else {
       expect after[index] == outcome
     }
@@ -539,17 +556,31 @@ fn check_margin_all_day(seed: u64) -> List<Text> {
   (farm, margin) = (random_replan(seed), 1 + Int(seed % 12))
   var names = check_margin(random_farm(seed), margin)
   for now in 0..horizon by 3 { names.extend(check_margin(Farm { ..farm, now }, margin)) }
-  names
+  names + check_margin(random_recall(seed), margin)
+}
+
+// One crew is aloft, and can work on through wind that it couldn't descend in. So it often has
+// several runs of safe times to start down.
+fn random_recall(seed: u64) -> Farm {
+  farm = random_farm(seed)
+  job = Job {
+    ..farm.jobs[0],
+    work: Stage { minutes: horizon, wind_limit: 10.0 },
+    descent: Stage { ..farm.jobs[0].descent, wind_limit: 8.0 },
+  }
+
+  row = Promise { job: job.name, crew: farm.crews[0].name, climb_at: 0 }
+  Farm { ..farm, jobs: [job], promises: [row], now: 5 }
 }
 
 test "the margin changes nothing but a recalled crew's time to start down" (seed: u64) {
   _ = check_margin_all_day(seed)
 }
 
-test "the random replans reach a whole margin, and one that's cut short by now or by the wind" {
+test "the random replans reach a whole margin, one cut short by now or the wind, and an earlier run" {
   var seen = Set<Text>()
   for seed in 0..100 { seen.extend(check_margin_all_day(u64(seed))) }
-  expect seen.size == 3
+  expect seen.size == 4
 }
 
 // Returns when each job starts, if only those of this priority or a more urgent one are asked for.

@@ -12,7 +12,7 @@ pub data Begun {
   crew: Size,
   climb_at: Minute,
   status: Status,
-  spare_minutes: Int = 0,  // If it's recalled, the time from `descend_by` to the last safe time.
+  spare_minutes: Int = 0,  // If it's recalled, how long after `descend_by` it stays safe to go.
   landed_at: Minute? = none,
   was_in_danger: Bool = false,
 }
@@ -41,8 +41,8 @@ pub spec fn is_true_status(
 }
 
 // What each status says about a visit. That includes that no status above it applies. A recalled
-// crew starts down `spare` minutes before the last safe time, which is as much of the margin as is
-// safe to take.
+// crew gets the longest unbroken run of safe times to start down, up to the margin, and the latest
+// on a tie.
 spec fn fits_forecast(
   status: Status,
   spare: Int,
@@ -56,17 +56,15 @@ spec fn fits_forecast(
   if climb_at + job.minutes() <= now { return status is :past }
   if can_finish(job, forecast, climb_at, now) { return status is :under_way }
   match status {
-    :recalled(by) => {
-      latest = by + spare
-      spare <= margin
-        and can_stop_at(job, forecast, climb_at, now, by)
-        and can_stop_at(job, forecast, climb_at, now, latest)
-        and every stop: Int {
-          if can_stop_at(job, forecast, climb_at, now, stop) {
-            stop < latest - margin or by <= stop <= latest
+    :recalled(by) => 0 <= spare <= margin
+      and can_stop_throughout(job, forecast, climb_at, now, by, by + spare)
+      and every first: Int {
+        every last in first..=first + margin {
+          if can_stop_throughout(job, forecast, climb_at, now, first, last) {
+            (last - first, first) <= (spare, by)
           }
         }
-    }
+      }
     :in_danger => every stop: Int { not can_stop_at(job, forecast, climb_at, now, stop) }
     else => false
   }
@@ -84,6 +82,17 @@ spec fn can_stop_at(job: Job, forecast: Forecast, climb_at: Int, now: Int, stop:
     and forecast.stays_calm(stop, stop + job.descent.minutes, job.descent.wind_limit)
 }
 
+spec fn can_stop_throughout(
+  job: Job,
+  forecast: Forecast,
+  climb_at: Int,
+  now: Int,
+  first: Int,
+  last: Int,
+) -> Bool {
+  every stop in first..=last { can_stop_at(job, forecast, climb_at, now, stop) }
+}
+
 // What's left of the climb and the work is calm, up to `stop`.
 spec fn can_stay_until(job: Job, forecast: Forecast, climb_at: Int, now: Int, stop: Int) -> Bool {
   work_at = climb_at + job.climb.minutes
@@ -92,17 +101,22 @@ spec fn can_stay_until(job: Job, forecast: Forecast, climb_at: Int, now: Int, st
 }
 
 // A crew that does as its status says meets no harmful weather from now until it's on the ground.
+// That holds however much of its time to spare it uses.
 pub spec fn is_borne_out(visit: Begun, job: Job, forecast: Forecast, now: Int) -> Bool {
-  (status, climb_at) = (visit.status, visit.climb_at)
-  work_at = climb_at + job.climb.minutes
-  planned = work_at + job.work.minutes
-  if status is :in_danger { return true }
-  if status is :past {
-    return (visit.landed_at else (planned + job.descent.minutes)) <= now
+  planned = visit.climb_at + job.climb.minutes + job.work.minutes
+  match visit.status {
+    :past => (visit.landed_at else (planned + job.descent.minutes)) <= now
+    :under_way => gets_down(job, forecast, visit.climb_at, now, planned)
+    :recalled(by) => now <= by <= by + visit.spare_minutes < planned
+      and every stop in by..=by + visit.spare_minutes {
+        gets_down(job, forecast, visit.climb_at, now, stop)
+      }
+    :in_danger => true
   }
+}
 
-  if status is :recalled(by) and not (now <= by < planned) { return false }
-  descend_at = if status is :recalled(by) { by } else { planned }
+spec fn gets_down(job: Job, forecast: Forecast, climb_at: Int, now: Int, descend_at: Int) -> Bool {
+  work_at = climb_at + job.climb.minutes
   is_harmless_from(forecast, now, climb_at, min(work_at, descend_at), job.climb.wind_limit)
     and is_harmless_from(forecast, now, work_at, descend_at, job.work.wind_limit)
     and is_harmless_from(
@@ -129,12 +143,34 @@ pub proof fn status_is_borne_out(
   require is_true_status(visit, job, forecast, now, margin)
   claim is_borne_out(visit, job, forecast, now)
 
-  (status, climb_at) = (visit.status, visit.climb_at)
-  if status is :past | :in_danger { return }
+  if visit.status is :under_way {
+    calm_gets_down(
+      job,
+      forecast,
+      visit.climb_at,
+      now,
+      visit.climb_at + job.climb.minutes + job.work.minutes,
+    )
+  } else if visit.status is :recalled(by) {
+    prove every stop in by..=by + visit.spare_minutes {
+      gets_down(job, forecast, visit.climb_at, now, stop)
+    } by {
+      calm_gets_down(job, forecast, visit.climb_at, now, stop)
+    }
+  }
+}
 
-  // What's left of each stage is calm throughout, and so meets no harmful weather.
+// What's left of each stage is calm throughout, and so meets no harmful weather.
+proof fn calm_gets_down(job: Job, forecast: Forecast, climb_at: Int, now: Int, descend_at: Int) {
+  require climb_at < now, can_stay_until(job, forecast, climb_at, now, descend_at)
+  require forecast.stays_calm(
+    max(now, descend_at),
+    descend_at + job.descent.minutes,
+    job.descent.wind_limit,
+  )
+  claim gets_down(job, forecast, climb_at, now, descend_at)
+
   work_at = climb_at + job.climb.minutes
-  descend_at = if status is :recalled(by) { by } else { work_at + job.work.minutes }
   down_at = descend_at + job.descent.minutes
 
   // The climb, which a recall may cut short.

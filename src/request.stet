@@ -176,7 +176,7 @@ pub fn Request.as_of(take self, now: Minute, promises: [Promise]) -> Request fai
 }
 
 // Against the same replan with no margin, a begun visit differs only in when a recalled crew starts
-// down. That's never later, or before now, and the difference is what the crew has to spare.
+// down. That's never before now, and never later, even if it uses all of its time to spare.
 pub proof fn margin_moves_only_recalls(plain: Request, cautious: Request, job: Size) {
   require plain.recall_margin == 0, job < plain.jobs.size
   require identical(cautious.forecast, plain.forecast), identical(cautious.jobs, plain.jobs)
@@ -186,8 +186,8 @@ pub proof fn margin_moves_only_recalls(plain: Request, cautious: Request, job: S
       and (after.crew, after.climb_at) == (before.crew, before.climb_at)
       and after.status is :recalled(by)
       and cautious.now is some(now)
-      and max(now, latest - cautious.recall_margin) <= by <= latest
-      and after.spare_minutes == latest - by
+      and now <= by <= by + after.spare_minutes <= latest
+      and after.spare_minutes <= cautious.recall_margin
   } else {
     cautious.begun[job] == plain.begun[job]
   }
