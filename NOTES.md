@@ -1,14 +1,7 @@
 # Notes
 
 ## Open questions about the spec
-- **What if the recall margin lands on a time when it isn't safe to start down?** That can happen
-  if the descent's limit is under the climb's or the work's. The ticket would send the crew down
-  then, into wind that's too strong, which breaks rule 7. We keep rule 7, and give the first safe
-  time after it, so the crew has less than its whole margin. A safe time before it would be the last
-  minute of an earlier lull, and leave nothing for a missed call.
-- **Should every minute of the margin be a safe time to start down?** If the margin reaches back
-  past such wind to an earlier lull, we give that time, as the ticket says. It's safe, but a crew
-  that's a little late may have to wait for the next lull, and its line doesn't say so.
+None.
 
 ## Rules that must always hold
 1. Nobody is booked to climb, work or descend in wind that is at or over that stage's limit, so a
@@ -30,6 +23,7 @@
 10. The recall margin changes nothing but a recalled crew's time to start down. That time is never
     before `now`, or later than it would be without the margin. A margin of 0 is the same as none.
 11. A crew pasted back as in danger is never shown as past without `landed_at`.
+12. Every minute that a crew has to spare is a safe time to start down.
 
 ## Other rules
 - Wind exactly at a limit is too strong.

@@ -87,7 +87,7 @@ Its status is the first of these that applies:
 |-|-|
 | `past` | It was due down at or before `now`. The planner can't know that it really is down. |
 | `under_way` | All that remains, from `now`, is safe. |
-| `recalled` | The crew can stop early. `descend_by` is the last minute that it can safely stay until and then make a whole descent, less any margin. An earlier descent isn't always safe. |
+| `recalled` | The crew can stop early. It can safely stay until `descend_by`, and then make a whole descent. With no margin, that's the last such minute. An earlier descent isn't always safe. |
 | `in_danger` | There's no such minute. The text plan opens with these crews, and then those recalled. |
 
 Keep a reading from `now` or just before it in the forecast, or every crew that's aloft is in danger.
@@ -104,14 +104,14 @@ above:
 `descend_by` is then that much earlier, and the crew's line says how long it really has to spare:
 
 ```
-- Alpha at T3 (Yaw motor swap, climbed 2027-03-01 07:15): Start down at 2027-03-01 13:25 UTC, 15 min before the last safe time.
+- Alpha at T3 (Yaw motor swap, climbed 2027-03-01 07:15): Start down at 2027-03-01 13:25 UTC, with 15 min to spare.
 ```
 
-If that time would be before `now`, it's `now`. **If it wouldn't be safe to start down then, the
-crew gets the first safe time after it,** and so less than its whole margin. That can only happen if
-the descent's limit is under the climb's or the work's. For such a job, there may also be unsafe
-times to start down between the one that's given and the last safe one. The margin changes nothing
-else: a crew that's under way stays so, and one that can't have its whole margin isn't in danger.
+Every one of those minutes is a safe time to start down. If the descent's limit is under the climb's
+or the work's, the safe times from `now` on may come in several unbroken runs. The crew gets the run
+that gives the most of the margin, and the latest on a tie. `descend_by` is that run's last minute
+less the margin, or its first minute if that's later. The margin changes nothing else: a crew that's
+under way stays so, and one that can't have its whole margin isn't in danger.
 
 **Other promises** keep their crew and time, even if they could go sooner. One is broken only for
 the first of these that's true in the new plan:

@@ -190,6 +190,27 @@ proof fn rest_is_harmless(forecast: Forecast, now: Int, start: Int, end: Int, li
   if max(now, start) < end { calm_is_harmless(forecast, max(now, start), end, limit) }
 }
 
+// With no margin, a recalled crew is given the last safe time, so any time to spare ends by then.
+pub proof fn spare_time_ends_in_time(
+  plain: Begun,
+  cautious: Begun,
+  job: Job,
+  forecast: Forecast,
+  now: Int,
+  margin: Minutes,
+) {
+  require cautious.row() == plain.row(), is_true_status(plain, job, forecast, now, 0)
+  require is_true_status(cautious, job, forecast, now, margin)
+  claim if plain.status is :recalled(latest) and cautious.status is :recalled(by) {
+    by + cautious.spare_minutes <= latest
+  }
+
+  if cautious.status is :recalled(by) {
+    last = by + cautious.spare_minutes
+    prove can_stop_throughout(job, forecast, plain.climb_at, now, last, last)
+  }
+}
+
 pub fn begun_visit(row: Row, job: Job, forecast: Forecast, now: Int, margin: Minutes) -> Begun {
   claim result.row() == row and is_true_status(result, job, forecast, now, margin)
 
@@ -235,12 +256,11 @@ pub fn status_of(
 
   stops = Times.of([Span { start: now, end: latest_stay(job, forecast, climb_at, now) + 1 }])
   safe_stops = stops.intersection(job.descent.calm_starts(forecast, 0))
-  latest = safe_stops.last() else return (:in_danger, 0)
-  if latest == descend_at { return (:under_way, 0) }
+  if safe_stops.last() == descend_at { return (:under_way, 0) }
 
-  // An earlier descent isn't always safe, so the margin can't simply be taken off.
-  by = safe_stops.since(latest - margin).first() else panic("the latest is one of them")
-  (:recalled(by), latest - by)
+  // An earlier descent isn't always safe, so the margin can't simply be taken off the last one.
+  run = safe_stops.longest_run(margin + 1) else return (:in_danger, 0)
+  (:recalled(run.start), run.end - 1 - run.start)
 }
 
 // Returns when the work ends, or the wind stops the climb or the work, whichever is first.

@@ -66,10 +66,22 @@ test "the margin never sends a crew down in wind that's too strong for the desce
   // It's safe to start down until 30, and then from 180 to 210.
   job = Job { ..sample_job("oil", work: 300), descent: Stage { minutes: 30, wind_limit: 6.0 } }
   forecast = hourly([5.0, 5.0, 8.0, 5.0, 5.0, 20.0, 20.0])
-  expect status_of(job, forecast, 0, 10, each(30, 31, 179)) == (:recalled(180), 30)
-  expect status_of(job, forecast, 0, 10, 180) == (:recalled(30), 180)
-  expect status_of(job, forecast, 0, 10, 500) == (:recalled(10), 200)
+  expect status_of(job, forecast, 0, 10, each(30, 31, 179, 180, 500)) == (:recalled(180), 30)
 
   // Nor is the crew sent down at once, if that wind is blowing now.
   expect status_of(job, forecast, 0, 100, 500) == (:recalled(180), 30)
+}
+
+test "the run that gives the most of the margin is taken, and the latest on a tie" {
+  // It's safe to start down from 10 to 90, and then from 240 to 270.
+  job = Job { ..sample_job("oil", work: 400), descent: Stage { minutes: 30, wind_limit: 6.0 } }
+  forecast = hourly([5.0, 5.0, 5.0, 8.0, 5.0, 5.0, 20.0])
+  expect status_of(job, forecast, 0, 10, 0) == (:recalled(270), 0)
+  expect status_of(job, forecast, 0, 10, 30) == (:recalled(240), 30)
+  expect status_of(job, forecast, 0, 10, 31) == (:recalled(59), 31)
+  expect status_of(job, forecast, 0, 10, 500) == (:recalled(10), 80)
+
+  // Only the part of a run that's still to come counts.
+  expect status_of(job, forecast, 0, 59, 500) == (:recalled(59), 31)
+  expect status_of(job, forecast, 0, 60, 500) == (:recalled(240), 30)
 }

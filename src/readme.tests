@@ -23,5 +23,5 @@ test "the demo's replan with a margin has the line that the README shows" {
   fields = concat([margin.cut_bytes("```").0, replan.cut_bytes("```").0])
   request = read_request(concat([demo[..1], fields, demo[1..]]))
   line = Report(request, plan(request)).as_text().lines()[1]
-  expect line.contains("15 min before") and readme.contains(line)
+  expect line.contains("with 15 min to spare") and readme.contains(line)
 }

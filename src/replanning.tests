@@ -206,8 +206,8 @@ test "the margin makes descend_by earlier, and the crew is still held until it's
 
 test "a recalled crew's line ends with the time that it really has to spare" {
   for (margin, now, ending) in [
-    (15, "09:00", "09:25 UTC, 15 min before the last safe time."),
-    (60, "09:00", "09:00 UTC, 40 min before the last safe time."),
+    (15, "09:00", "09:25 UTC, with 15 min to spare."),
+    (60, "09:00", "09:00 UTC, with 40 min to spare."),
     (15, "09:40", "09:40 UTC, the last safe time."),
     (0, "09:00", "09:40 UTC, the last safe time."),
   ] {

@@ -320,8 +320,13 @@ fn describe_begun(row: BegunRow) -> Text {
     :recalled => {
       // An earlier descent may not be safe, so this doesn't say "by".
       start = row.descend_by else panic("a recalled crew has a time to start down")
-      before = if row.spare_minutes == 0 { "" } else { "{row.spare_minutes} min before " }
-      "Start down at {date_and_time(start)} UTC, {before}the last safe time."
+      spare = if row.spare_minutes == 0 {
+        "the last safe time"
+      } else {
+        "with {row.spare_minutes} min to spare"
+      }
+
+      "Start down at {date_and_time(start)} UTC, {spare}."
     }
     :under_way => "Under way, and the rest of it is safe."
     :past => "Past, and taken to be down."

@@ -2,7 +2,7 @@
 import ./crews { Crew, Shift }
 import ./forecast { Forecast }
 import ./jobs { Job }
-import ./progress { Begun, Row, begun_visit, is_true_status }
+import ./progress { Begun, Row, begun_visit, is_true_status, spare_time_ends_in_time }
 import ./site { Site }
 import ./timeline { Minute, Minutes }
 
@@ -190,6 +190,19 @@ pub proof fn margin_moves_only_recalls(plain: Request, cautious: Request, job: S
       and after.spare_minutes <= cautious.recall_margin
   } else {
     cautious.begun[job] == plain.begun[job]
+  }
+
+  if plain.begun[job] is some(before)
+      and cautious.begun[job] is some(after)
+      and plain.now is some(now) {
+    spare_time_ends_in_time(
+      before,
+      after,
+      plain.jobs[job],
+      plain.forecast,
+      now,
+      cautious.recall_margin,
+    )
   }
 }
 

@@ -141,6 +141,27 @@ pub spec fn Times.has_all(self, start: Int, end: Int) -> Bool {
   every minute in start..end { @has(minute) }
 }
 
+// Returns the longest unbroken run of at most `limit` minutes, and the latest on a tie.
+pub fn Times.longest_run(self, limit: Int) -> Span? {
+  require limit >= 1
+  claim if result is some(run) {
+    run.start < run.end <= run.start + limit and @has_all(run.start, run.end)
+  }
+
+  claim every start: Int {
+    every end in start + 1..=start + limit {
+      if @has_all(start, end) {
+        result is some(run) and (end - start, start) <= (run.end - run.start, run.start)
+      }
+    }
+  } by {
+    in_one_span(self, start, end)
+  }
+
+  runs = @spans.map(span => Span { start: max(span.start, span.end - limit), end: span.end })
+  runs.max_by(run => (run.end - run.start, run.start))
+}
+
 // Returns each start for which the `length` minutes that begin `delay` after it are all in the set.
 pub fn Times.starts_that_fit(self, delay: Int, length: Int) -> Times {
   require length >= 1
