@@ -1,6 +1,7 @@
 // Books jobs one at a time, the most urgent first, each as early as it can go. Within a priority,
 // the promises that can be kept come first.
 import ./clashes { clashing_starts, held_starts }
+import ./crews { Departure }
 import ./jobs { Priority }
 import ./promises { keep_promises }
 import ./request { Booking, Request }
@@ -9,6 +10,7 @@ import ./rules {
   is_kept_before, is_obstacle, is_opening, is_sound, spares_promises,
 }
 import ./timeline { Minute, Span, Times, covers }
+import ./whereabouts { are_departures, departures }
 
 // When each crew could start each job, if there were no other jobs.
 pub type Openings { pub readonly request: read Request, pub readonly starts: List<List<Times>> }
@@ -25,20 +27,18 @@ spec fn are_openings(request: Request, job: Int, by_crew: [Times]) -> Bool {
 pub fn Openings.new(request: Request) -> Openings {
   claim identical(result.request, request)
 
-  origins = List.filled_by(
+  origins = List<List<Departure>>.filled_by(
     request.crews.size,
-    crew => request.crews[crew].shifts.map(shift => request.origin(crew, shift)),
+    crew => if request.now is some(now) { departures(request, now, crew) } else { [] },
   )
   starts = List.filled_by(request.jobs.size, job => openings_of(request, origins, job))
   Openings { request, starts }
 }
 
-fn openings_of(request: Request, origins: [List<Text>], index: Size) -> List<Times> {
+fn openings_of(request: Request, origins: [List<Departure>], index: Size) -> List<Times> {
   require index < request.jobs.size
   proved require origins.size == request.crews.size and every crew in 0..origins.size {
-    shifts = request.crews[crew].shifts
-    origins[crew].size == shifts.size
-      and every i in 0..shifts.size { origins[crew][i] == request.origin(crew, shifts[i]) }
+    if request.now is some(now) { are_departures(request, now, crew, origins[crew]) }
   }
 
   claim are_openings(request, index, result)
@@ -51,9 +51,7 @@ fn openings_of(request: Request, origins: [List<Text>], index: Size) -> List<Tim
   )
   List.filled_by(
     request.crews.size,
-    crew => safe.intersection(
-      request.crews[crew].starts_from(now, origins[crew], request.site, job)
-    ),
+    crew => safe.intersection(request.crews[crew].starts_from(origins[crew], request.site, job)),
   )
 }
 

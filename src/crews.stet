@@ -34,15 +34,17 @@ pub fn Crew.possible_starts(self, site: Site, job: Job) -> Times {
   Times.of(@shifts.map(shift => Span { start: shift.start + before, end: shift.end - after + 1 }))
 }
 
-// The same, for a crew that sets out no sooner than `now`. `origins` says from where, in each
-// shift.
-pub fn Crew.starts_from(self, now: Int, origins: [Text], site: Site, job: Job) -> Times {
-  require origins.size == @shifts.size
+// Where a crew sets out from, and the soonest that it can.
+pub data Departure { place: Text, at: Int }
+
+// Like `possible_starts`, for a crew that also has to come from each shift's departure.
+internal fn Crew.starts_from(self, departures: [Departure], site: Site, job: Job) -> Times {
+  require departures.size == @shifts.size
   claim every start: Int {
     result.has(start)
       == (@is_qualified(job) and any i in 0..@shifts.size {
         @has_time(@shifts[i], site, job, start)
-          and now + site.travel(origins[i], job.turbine) <= start
+          and departures[i].at + site.travel(departures[i].place, job.turbine) <= start
       })
   }
 
@@ -50,7 +52,10 @@ pub fn Crew.starts_from(self, now: Int, origins: [Text], site: Site, job: Job) -
   before = site.travel(@base, job.turbine)
   after = job.minutes() + site.travel(job.turbine, @base)
   Times.of(List.filled_by(@shifts.size, i => Span {
-    start: max(@shifts[i].start + before, now + site.travel(origins[i], job.turbine)),
+    start: max(
+      @shifts[i].start + before,
+      departures[i].at + site.travel(departures[i].place, job.turbine),
+    ),
     end: @shifts[i].end - after + 1,
   }))
 }

@@ -22,8 +22,8 @@ test "a crew that sets out late has to come from where it is, and still fit its 
     shifts: [Shift { start: 0, end: 200 }, Shift { start: 200, end: 400 }],
   }
 
-  spans =
-    crew.starts_from(50, [each<Text>("quay", "T2"), "T1"], sample_site(), sample_job("oil")).spans
+  departures = [each<Text>("quay", "T2"), "T1"].map(place => Departure { place, at: 50 })
+  spans = crew.starts_from(departures, sample_site(), sample_job("oil")).spans
   expect spans == [Span { start: 60, end: 71 }, Span { start: 210, end: 271 }]
 }
 

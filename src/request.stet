@@ -1,5 +1,5 @@
 // All that a plan is made from, checked to be consistent.
-import ./crews { Crew, Shift }
+import ./crews { Crew }
 import ./forecast { Forecast }
 import ./jobs { Job }
 import ./progress { Begun, Row, begun_visit, is_true_status, spare_time_ends_in_time }
@@ -267,56 +267,4 @@ fn Request.rows_by_job(self, now: Int, promises: [Promise]) -> List<Row?> fails 
   }
 
   rows
-}
-
-// Returns where a crew sets out from after now: the turbine of its last begun visit that climbed in
-// this shift, or else its base.
-pub fn Request.origin(self, crew: Size, shift: Shift) -> Text {
-  require crew < @crews.size
-  claim if (any job in 0..@jobs.size { @climbed_in(job, crew, shift) is not none }) {
-    any last in 0..@jobs.size {
-      result == @jobs[last].turbine
-        and @climbed_in(last, crew, shift) is some(latest)
-        and every job in 0..@jobs.size {
-          if @climbed_in(job, crew, shift) is some(climb_at) { climb_at <= latest }
-        }
-    }
-  } else {
-    result == @crews[crew].base
-  }
-
-  var last: Size? = none, latest = (Int(shift.start), 0)
-  for job, row in @begun {
-    invariant if last is some(held) {
-      held < job and @climbed_in(held, crew, shift) == latest.0
-    } else {
-      latest == (shift.start, 0)
-    }
-
-    invariant every done in 0..job {
-      if @climbed_in(done, crew, shift) is some(climb_at) {
-        last is not none and climb_at <= latest.0
-      }
-    }
-
-    visit = row else continue
-    rank = (Int(visit.climb_at), visit.down_at(@jobs[job]) - visit.climb_at)
-    if visit.crew == crew and latest <= rank and visit.climb_at < shift.end {
-      last = job
-      latest = rank
-    }
-  }
-
-  if last is some(job) { @jobs[job].turbine } else { @crews[crew].base }
-}
-
-// When this crew climbed for the job, if it has done so in this shift.
-spec fn Request.climbed_in(self, job: Int, crew: Int, shift: Shift) -> Int? {
-  if not (0 <= job < @jobs.size) { return none }
-  visit = try @begun[job]
-  if visit.crew == crew and shift.start <= visit.climb_at < shift.end {
-    visit.climb_at
-  } else {
-    none
-  }
 }

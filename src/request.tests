@@ -39,26 +39,3 @@ test "a promise needs a known crew, and a known job that has no other" {
   twice = [promise("oil", "Ada", 0), promise("oil", "Ada", each(0, 9))]
   expect request.as_of(5, twice) fails :repeated_promise("oil")
 }
-
-test "a crew sets out from its last begun visit of the shift, or else from its base" {
-  jobs = [sample_job("a", "T1"), sample_job("b", "T2", work: 90), sample_job("c", "T3")]
-  request = request_of([sample_crew("Ada"), sample_crew("Bo")], jobs)
-  (shift, ada) = (Shift { start: 100, end: 300 }, 0)
-  for (climbs, origin) in [
-    ([100, 99, 300], "T1"),
-    ([200, 100, 299], "T3"),
-    ([99, 99, 300], "quay"),
-    ([150, 150, 150], "T2"),
-    ([150, 0, 150], "T3"),
-  ] {
-    later = request.as_of(400, List.filled_by(3, i => promise(jobs[i].name, "Ada", climbs[i])))
-    expect later.origin(ada, shift) == origin and later.origin(1, shift) == "quay"
-  }
-}
-
-test "of two visits that climbed together, the last is the one that landed later" {
-  jobs = [sample_job("short", "T1"), sample_job("long", "T2", work: 90)]
-  rows = [promise("short", "Ada", 10), Promise { ..promise("long", "Ada", 10), landed_at: 50 }]
-  request = request_of([sample_crew("Ada")], jobs).as_of(400, rows)
-  expect request.origin(0, request.crews[0].shifts[0]) == "T1"
-}

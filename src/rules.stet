@@ -1,5 +1,7 @@
 // What a schedule has to satisfy. These are definitions for claims, and none of them runs.
+import ./crews { Departure }
 import ./request { Booking, Request }
+import ./whereabouts { sets_out }
 
 // The job could have this booking, if there were no other jobs.
 pub spec fn is_workable(request: Request, job: Int, booking: Booking) -> Bool {
@@ -10,14 +12,16 @@ pub spec fn is_workable(request: Request, job: Int, booking: Booking) -> Bool {
 }
 
 // The job could be given this booking afresh, if there were no other jobs. It hasn't begun, and its
-// crew needn't set out before now.
+// crew has time to get there from where it is.
 pub spec fn is_opening(request: Request, job: Int, booking: Booking) -> Bool {
   if not is_workable(request, job, booking) { return false }
   now = request.now else return true
   (crew, turbine) = (request.crews[booking.crew], request.jobs[job].turbine)
   request.begun[job] is none and any shift in crew.shifts {
-    crew.has_time(shift, request.site, request.jobs[job], booking.start)
-      and now + request.site.travel(request.origin(booking.crew, shift), turbine) <= booking.start
+    crew.has_time(shift, request.site, request.jobs[job], booking.start) and any from: Departure {
+      sets_out(request, now, booking.crew, shift, from)
+        and from.at + request.site.travel(from.place, turbine) <= booking.start
+    }
   }
 }
 

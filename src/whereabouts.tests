@@ -1,0 +1,32 @@
+import ./crews { Crew }
+import ./request { Promise }
+import ./samples { calm_request, promise, sample_crew, sample_job }
+import ./timeline { Minute }
+
+// Returns where and when Ada sets out, in each shift. Every trip takes 10 min. Job b takes 150, and
+// the others take 120.
+fn ada_at(now: Minute, rows: [Promise], hours: [(Minute, Minute)] = [(100, 300)]) -> Text {
+  jobs = [sample_job("a", "T1"), sample_job("b", "T2", work: 90), sample_job("c", "T3")]
+  ada = Crew { ..sample_crew("Ada"), shifts: hours.map(((start, end)) => Shift { start, end }) }
+  request = calm_request(12, [ada, sample_crew("Bo")], jobs).as_of(now, rows)
+  departures(request, now, 0).map(from => "{from.place} at {from.at}").join(", ")
+}
+
+test "a crew sets out from its last begun visit of the shift, or else from its base" {
+  for (climbs, origin) in [
+    ([100, 99, 300], "T1"),
+    ([200, 100, 299], "T3"),
+    ([99, 99, 300], "quay"),
+    ([150, 150, 150], "T2"),
+    ([150, 0, 150], "T3"),
+  ] {
+    rows = List.filled_by(3, i => promise(["a", "b", "c"][i], "Ada", climbs[i]))
+    expect ada_at(400, rows) == "{origin} at 400"
+    expect ada_at(400, rows.map(row => Promise { ..row, crew: "Bo" })) == "quay at 400"
+  }
+}
+
+test "of two visits that climbed together, the last is the one that landed later" {
+  rows = [promise("a", "Ada", 110), Promise { ..promise("b", "Ada", 110), landed_at: 150 }]
+  expect ada_at(400, rows) == "T1 at 400"
+}
