@@ -389,3 +389,25 @@ test "the time to spare comes from one unbroken run of safe times" {
 
     """
 }
+
+fn oil_change() -> Text { job("Oil", "T1", 2, 60, work_limit: 12) }
+
+test "a second shift that overlaps the first doesn't shorten a trip" {
+  two_shifts = crew("Alpha").replace("}]}", "},\{'start':{at("09:00")},'end':{at("19:00")}}]}")
+  report = alpha_report(
+    "'now':{at("11:00")}",
+    [oil_change(), fault("T2")],
+    row("Oil", "Alpha", "08:00"),
+    alpha: each<Text>(crew("Alpha"), two_shifts),
+  )
+  expect report.as_text() == """
+    Booked 1 of 1 job not begun before 2027-03-01 11:00. Times are in UTC.
+
+    Crew   Job    Turbine  Climb             Work   Descend  Down   Window closes
+    Alpha  Fault  T2       2027-03-01 12:00  12:20  13:20    13:40  17:00
+
+    Begun:
+    - Alpha at T1 (Oil, climbed 2027-03-01 08:00): Past, and taken to be down.
+
+    """
+}
