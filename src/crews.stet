@@ -34,6 +34,17 @@ pub fn Crew.possible_starts(self, site: Site, job: Job) -> Times {
   Times.of(@shifts.map(shift => Span { start: shift.start + before, end: shift.end - after + 1 }))
 }
 
+// A duty is a shift along with all that overlap it, directly or by way of others. So a minute is in
+// a shift's duty if, all the way between the two, the crew is in the middle of some shift.
+internal spec fn Crew.is_in_duty(self, shift: Shift, minute: Int) -> Bool {
+  (every between in minute + 1..=shift.start { @is_mid_shift(between) })
+    and every between in shift.end..=minute { @is_mid_shift(between) }
+}
+
+spec fn Crew.is_mid_shift(self, minute: Int) -> Bool {
+  any shift in @shifts { shift.start < minute < shift.end }
+}
+
 // Where a crew sets out from, and the soonest that it can.
 pub data Departure { place: Text, at: Int }
 

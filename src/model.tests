@@ -85,8 +85,7 @@ fn random_stage(edit rng: random.Rng, longest: Int) -> Stage {
   Stage { minutes: 1 + rng.below(longest), wind_limit: F64(5 + rng.below(7)) }
 }
 
-// The promises mostly come from a real plan. Then the wind changes, new jobs come in, and some
-// crews land early or late, or were in danger.
+// The promises mostly come from a real plan. Then the wind changes, and new jobs come in.
 fn random_replan(seed: u64) -> Farm {
   var farm = random_farm(seed), rng = random.new(seed +% 1)
   farm.promises = farm.promises_of(plan(farm.request())).filter(_ => rng.below(6) > 0)
@@ -104,12 +103,16 @@ fn random_replan(seed: u64) -> Farm {
   rng.shuffle(edit farm.promises)
   farm.now = rng.below(45) - 5
   farm.margin = rng.below(3) * rng.below(8)
-  for edit row in farm.promises {
+  farm.add_news(edit rng)
+  farm
+}
+
+// Some crews land early or late, and some were in danger.
+fn Farm.add_news(edit self, edit rng: random.Rng) {
+  for edit row in @promises {
     if rng.below(4) == 0 { row.landed_at = row.climb_at + 1 + rng.below(20) }
     row.was_in_danger = rng.below(8) == 0
   }
-
-  farm
 }
 
 // A landing is only known once it has happened.
@@ -249,7 +252,7 @@ fn Farm.is_open(self, crew: Int, job: Job, start: Int) -> Bool {
   now = @now else return @suits(@crews[crew], job, start)
   start >= now and @crews[crew].shifts.any(shift => {
     @suits(Crew { ..@crews[crew], shifts: [shift] }, job, start)
-      and now + @trip(@whereabouts(crew, shift, now), job.turbine) <= start
+      and now + @trip(@whereabouts(crew, joined(@crews[crew], shift), now), job.turbine) <= start
   })
 }
 
@@ -261,6 +264,18 @@ fn Farm.down_at(self, index: Int) -> Int {
   }
 
   row.climb_at + length(@jobs[index])
+}
+
+// Grows a shift until it holds every other that overlaps it.
+fn joined(crew: Crew, shift: Shift) -> Shift {
+  for other in crew.shifts {
+    both = Shift { start: min(shift.start, other.start), end: max(shift.end, other.end) }
+    if other.start < shift.end and shift.start < other.end and both != shift {
+      return joined(crew, both)
+    }
+  }
+
+  shift
 }
 
 fn Farm.whereabouts(self, crew: Int, shift: Shift, now: Int) -> Text {
@@ -521,6 +536,37 @@ test "the random replans reach every kind of outcome, status and breach" {
   var seen = Set<Text>()
   for seed in 0..300 { seen.extend(check_replan(random_replan(u64(seed)))) }
   expect seen.size == 9 + 4 + 3
+}
+
+// The wind is light, the jobs are short, and each crew has every skill and several shifts that may
+// overlap or touch. So it's mostly where a crew is that decides when it can start.
+fn random_busy_day(seed: u64) -> Farm {
+  var farm = random_farm(seed), rng = random.new(seed +% 2)
+  farm.readings = List.filled_by(12, i => Reading { at: i * max_step, wind: 0.0 })
+  for edit crew in farm.crews {
+    crew.skills = ["rope", "wiring"]
+    crew.shifts = List.filled_by(1 + rng.below(5), _ => {
+      start = 5 * rng.below(6)
+      Shift { start, end: start + 5 + 5 * rng.below(6) }
+    })
+  }
+
+  now = 10 + rng.below(20)
+  for edit job in farm.jobs {
+    job.work.minutes = 1
+    crew = farm.crews[rng.below(farm.crews.size)].name
+    climb_at = if rng.below(2) == 0 { rng.below(now) } else { now + rng.below(5) }
+    if rng.below(3) > 0 {
+      farm.promises.push(Promise { job: job.name, crew, climb_at })
+    }
+  }
+
+  farm.add_news(edit rng)
+  Farm { ..farm, now }
+}
+
+test "a crew sets out from where the model puts it" (seed: u64) {
+  for day in 0..5 { _ = check_replan(random_busy_day(seed *% 5 +% u64(day))) }
 }
 
 // Checks the plan with a margin against the one without, and returns how each recalled crew fared.

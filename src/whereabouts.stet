@@ -7,7 +7,7 @@ pub spec fn sets_out(request: Request, now: Int, crew: Int, shift: Shift, from: 
   from.at == now and was_last_at(request, crew, shift, from.place)
 }
 
-// The place is the turbine of the crew's last begun visit in this shift, or else its base.
+// The place is the turbine of the crew's last begun visit in this shift's duty, or else its base.
 spec fn was_last_at(request: Request, crew: Int, shift: Shift, place: Text) -> Bool {
   if (every job in 0..request.jobs.size { rank_in(request, crew, shift, job) is none }) {
     return request.crews.get(crew)?.base == place
@@ -22,11 +22,12 @@ spec fn was_last_at(request: Request, crew: Int, shift: Shift, place: Text) -> B
   }
 }
 
-// When the crew climbed for the job and when it's down, if it has begun the job in this shift.
+// When the crew climbed for the job and when it's down, if it has begun the job in this shift's
+// duty.
 spec fn rank_in(request: Request, crew: Int, shift: Shift, job: Int) -> (Int, Int)? {
   if not (0 <= job < request.jobs.size) { return none }
   visit = try request.begun[job]
-  if visit.crew != crew or not (shift.start <= visit.climb_at < shift.end) { return none }
+  if visit.crew != crew or not request.crews[crew].is_in_duty(shift, visit.climb_at) { return none }
   (visit.climb_at, visit.landed_at else (visit.climb_at + request.jobs[job].minutes()))
 }
 
@@ -34,6 +35,13 @@ spec fn rank_in(request: Request, crew: Int, shift: Shift, job: Int) -> (Int, In
 pub fn departures(request: Request, now: Int, crew: Size) -> List<Departure> {
   require crew < request.crews.size
   claim are_departures(request, now, crew, result)
+
+  // A crew is never in two places because it has two shifts at once.
+  claim every a, first in request.crews[crew].shifts {
+    every b, second in request.crews[crew].shifts {
+      if first.start < second.end and second.start < first.end { result[a] == result[b] }
+    }
+  }
 
   request.crews[crew].shifts.map(shift => Departure {
     place: last_place(request, crew, shift),
