@@ -33,7 +33,7 @@ None.
 - An urgent job is never put off, even by a minute, so that a less urgent one fits.
 - Without `now`, planning starts at the forecast's first reading, and not at the present.
 - Readings and shifts may come in any order. Two readings for one time are refused.
-- Shifts that touch or overlap aren't joined, so a job has to fit in one of them.
+- A job and both of its trips have to fit in a single shift, even if others touch or overlap it.
 - The three stages follow each other with no pause, and each takes at least a minute. A job is never
   split, and a crew comes down between two jobs on one turbine.
 - Any two of a crew's visits have the direct route's time between them, even if going by way of

@@ -34,15 +34,39 @@ pub fn Crew.possible_starts(self, site: Site, job: Job) -> Times {
   Times.of(@shifts.map(shift => Span { start: shift.start + before, end: shift.end - after + 1 }))
 }
 
-// A duty is a shift along with all that overlap it, directly or by way of others. So a minute is in
-// a shift's duty if, all the way between the two, the crew is in the middle of some shift.
-internal spec fn Crew.is_in_duty(self, shift: Shift, minute: Int) -> Bool {
-  (every between in minute + 1..=shift.start { @is_mid_shift(between) })
-    and every between in shift.end..=minute { @is_mid_shift(between) }
+// A duty is a shift along with all that overlap it, directly or by way of others. So the crew is in
+// the middle of some shift all through it, and isn't at either end.
+internal spec fn Crew.is_duty(self, shift: Shift, duty: Span) -> Bool {
+  duty.start <= shift.start
+    and shift.end <= duty.end
+    and not @is_mid_shift(duty.start)
+    and not @is_mid_shift(duty.end)
+    and every minute in duty.start + 1..duty.end { @is_mid_shift(minute) }
 }
 
 spec fn Crew.is_mid_shift(self, minute: Int) -> Bool {
   any shift in @shifts { shift.start < minute < shift.end }
+}
+
+// Returns each shift's duty.
+internal fn Crew.duties(self) -> List<Span> {
+  claim result.size == @shifts.size
+  claim every i in 0..result.size { @is_duty(@shifts[i], result[i]) }
+
+  // Leaving out each shift's first minute keeps apart the ones that only touch.
+  mid_shift = Times.of(@shifts.map(shift => Span { start: shift.start + 1, end: shift.end }))
+  @shifts.map(shift => @duty_of(shift, mid_shift))
+}
+
+fn Crew.duty_of(self, shift: Shift, mid_shift: Times) -> Span {
+  proved require @shifts.has(shift),
+    every minute: Int { mid_shift.has(minute) == @is_mid_shift(minute) }
+  claim @is_duty(shift, result)
+
+  Span {
+    start: if mid_shift.span_at(shift.start) is some(run) { run.start - 1 } else { shift.start },
+    end: mid_shift.span_at(shift.end)?.end else shift.end,
+  }
 }
 
 // Where a crew sets out from, and the soonest that it can.

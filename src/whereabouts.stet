@@ -1,33 +1,38 @@
 // Where and when a crew sets out for its remaining jobs. That's a guess from the request's rows.
 import ./crews { Departure, Shift }
 import ./request { Request }
+import ./timeline { Span }
 
 // The crew sets out like this for the remaining jobs of this shift.
 pub spec fn sets_out(request: Request, now: Int, crew: Int, shift: Shift, from: Departure) -> Bool {
-  from.at == now and was_last_at(request, crew, shift, from.place)
+  0 <= crew < request.crews.size and any duty: Span {
+    request.crews[crew].is_duty(shift, duty)
+      and from.at == now
+      and was_last_at(request, crew, duty, from.place)
+  }
 }
 
-// The place is the turbine of the crew's last begun visit in this shift's duty, or else its base.
-spec fn was_last_at(request: Request, crew: Int, shift: Shift, place: Text) -> Bool {
-  if (every job in 0..request.jobs.size { rank_in(request, crew, shift, job) is none }) {
+// The place is the turbine of the crew's last begun visit in this duty, or else its base.
+spec fn was_last_at(request: Request, crew: Int, duty: Span, place: Text) -> Bool {
+  if (every job in 0..request.jobs.size { rank_in(request, crew, duty, job) is none }) {
     return request.crews.get(crew)?.base == place
   }
 
   any last in 0..request.jobs.size {
     place == request.jobs[last].turbine
-      and rank_in(request, crew, shift, last) is some(latest)
+      and rank_in(request, crew, duty, last) is some(latest)
       and every job in 0..request.jobs.size {
-        if rank_in(request, crew, shift, job) is some(rank) { (rank, job) <= (latest, last) }
+        if rank_in(request, crew, duty, job) is some(rank) { (rank, job) <= (latest, last) }
       }
   }
 }
 
 // When the crew climbed for the job and when it's down, if it has begun the job in this shift's
 // duty.
-spec fn rank_in(request: Request, crew: Int, shift: Shift, job: Int) -> (Int, Int)? {
+spec fn rank_in(request: Request, crew: Int, duty: Span, job: Int) -> (Int, Int)? {
   if not (0 <= job < request.jobs.size) { return none }
   visit = try request.begun[job]
-  if visit.crew != crew or not request.crews[crew].is_in_duty(shift, visit.climb_at) { return none }
+  if visit.crew != crew or not (duty.start <= visit.climb_at < duty.end) { return none }
   (visit.climb_at, visit.landed_at else (visit.climb_at + request.jobs[job].minutes()))
 }
 
@@ -43,10 +48,8 @@ pub fn departures(request: Request, now: Int, crew: Size) -> List<Departure> {
     }
   }
 
-  request.crews[crew].shifts.map(shift => Departure {
-    place: last_place(request, crew, shift),
-    at: now,
-  })
+  request.crews[crew].duties()
+    .map(duty => Departure { place: last_place(request, crew, duty), at: now })
 }
 
 pub spec fn are_departures(request: Request, now: Int, crew: Int, by_shift: [Departure]) -> Bool {
@@ -58,23 +61,21 @@ pub spec fn are_departures(request: Request, now: Int, crew: Int, by_shift: [Dep
   }
 }
 
-fn last_place(request: Request, crew: Size, shift: Shift) -> Text {
+fn last_place(request: Request, crew: Size, duty: Span) -> Text {
   require crew < request.crews.size
-  claim every place: Text {
-    was_last_at(request, crew, shift, place) == (place == result)
-  }
+  claim every place: Text { was_last_at(request, crew, duty, place) == (place == result) }
 
   var last: Size? = none, latest = (0, 0)
   for job, row in request.begun {
-    invariant if last is some(held) { held < job and rank_in(request, crew, shift, held) == latest }
+    invariant if last is some(held) { held < job and rank_in(request, crew, duty, held) == latest }
     invariant every done in 0..job {
-      if rank_in(request, crew, shift, done) is some(rank) {
+      if rank_in(request, crew, duty, done) is some(rank) {
         last is some(held) and (rank, done) <= (latest, held)
       }
     }
 
     visit = row else continue
-    if visit.crew != crew or not (shift.start <= visit.climb_at < shift.end) { continue }
+    if visit.crew != crew or not (duty.start <= visit.climb_at < duty.end) { continue }
     rank = (Int(visit.climb_at), visit.down_at(request.jobs[job]))
     if last is none or latest <= rank {
       last = job

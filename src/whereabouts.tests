@@ -30,3 +30,10 @@ test "of two visits that climbed together, the last is the one that landed later
   rows = [promise("a", "Ada", 110), Promise { ..promise("b", "Ada", 110), landed_at: 150 }]
   expect ada_at(400, rows) == "T1 at 400"
 }
+
+test "shifts that overlap count as one, however many, and shifts that touch don't" {
+  rows = [promise("a", "Ada", 0)]
+  expect ada_at(250, rows, [(199, 300), (0, 100), (300, 400), (99, 200), (299, 300)])
+    == "T1 at 250, T1 at 250, quay at 250, T1 at 250, T1 at 250"
+  expect ada_at(250, rows, [(0, 1), (1, 300)]) == "T1 at 250, quay at 250"
+}
