@@ -1,7 +1,7 @@
 // What a schedule has to satisfy. These are definitions for claims, and none of them runs.
-import ./crews { Departure }
+import ./crews { Departure, Shift }
 import ./request { Booking, Request }
-import ./whereabouts { sets_out }
+import ./timeline { Span }
 
 // The job could have this booking, if there were no other jobs.
 pub spec fn is_workable(request: Request, job: Int, booking: Booking) -> Bool {
@@ -23,6 +23,39 @@ pub spec fn is_opening(request: Request, job: Int, booking: Booking) -> Bool {
         and from.at + request.site.travel(from.place, turbine) <= booking.start
     }
   }
+}
+
+// The crew sets out like this for the remaining jobs of this shift.
+pub spec fn sets_out(request: Request, now: Int, crew: Int, shift: Shift, from: Departure) -> Bool {
+  0 <= crew < request.crews.size and any duty: Span {
+    request.crews[crew].is_duty(shift, duty)
+      and from.at == now
+      and was_last_at(request, crew, duty, from.place)
+  }
+}
+
+// The place is the turbine of the crew's last begun visit in this duty, or else its base.
+pub spec fn was_last_at(request: Request, crew: Int, duty: Span, place: Text) -> Bool {
+  if (every job in 0..request.jobs.size { rank_in(request, crew, duty, job) is none }) {
+    return request.crews.get(crew)?.base == place
+  }
+
+  any last in 0..request.jobs.size {
+    place == request.jobs[last].turbine
+      and rank_in(request, crew, duty, last) is some(latest)
+      and every job in 0..request.jobs.size {
+        if rank_in(request, crew, duty, job) is some(rank) { (rank, job) <= (latest, last) }
+      }
+  }
+}
+
+// When the crew climbed for the job and when it's down, if it has begun the job in this shift's
+// duty.
+pub spec fn rank_in(request: Request, crew: Int, duty: Span, job: Int) -> (Int, Int)? {
+  if not (0 <= job < request.jobs.size) { return none }
+  visit = try request.begun[job]
+  if visit.crew != crew or not (duty.start <= visit.climb_at < duty.end) { return none }
+  (visit.climb_at, visit.landed_at else (visit.climb_at + request.jobs[job].minutes()))
 }
 
 // Two bookings need the same crew or tower, and neither ends in time to travel to the other.

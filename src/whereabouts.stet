@@ -1,40 +1,8 @@
 // Where and when a crew sets out for its remaining jobs. That's a guess from the request's rows.
-import ./crews { Departure, Shift }
+import ./crews { Departure }
 import ./request { Request }
+import ./rules { rank_in, sets_out, was_last_at }
 import ./timeline { Span }
-
-// The crew sets out like this for the remaining jobs of this shift.
-pub spec fn sets_out(request: Request, now: Int, crew: Int, shift: Shift, from: Departure) -> Bool {
-  0 <= crew < request.crews.size and any duty: Span {
-    request.crews[crew].is_duty(shift, duty)
-      and from.at == now
-      and was_last_at(request, crew, duty, from.place)
-  }
-}
-
-// The place is the turbine of the crew's last begun visit in this duty, or else its base.
-spec fn was_last_at(request: Request, crew: Int, duty: Span, place: Text) -> Bool {
-  if (every job in 0..request.jobs.size { rank_in(request, crew, duty, job) is none }) {
-    return request.crews.get(crew)?.base == place
-  }
-
-  any last in 0..request.jobs.size {
-    place == request.jobs[last].turbine
-      and rank_in(request, crew, duty, last) is some(latest)
-      and every job in 0..request.jobs.size {
-        if rank_in(request, crew, duty, job) is some(rank) { (rank, job) <= (latest, last) }
-      }
-  }
-}
-
-// When the crew climbed for the job and when it's down, if it has begun the job in this shift's
-// duty.
-spec fn rank_in(request: Request, crew: Int, duty: Span, job: Int) -> (Int, Int)? {
-  if not (0 <= job < request.jobs.size) { return none }
-  visit = try request.begun[job]
-  if visit.crew != crew or not (duty.start <= visit.climb_at < duty.end) { return none }
-  (visit.climb_at, visit.landed_at else (visit.climb_at + request.jobs[job].minutes()))
-}
 
 // Returns a departure for each of the crew's shifts.
 pub fn departures(request: Request, now: Int, crew: Size) -> List<Departure> {

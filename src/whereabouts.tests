@@ -1,4 +1,4 @@
-import ./crews { Crew }
+import ./crews { Crew, Shift }
 import ./request { Promise }
 import ./samples { calm_request, promise, sample_crew, sample_job }
 import ./timeline { Minute }
