@@ -411,3 +411,39 @@ test "a second shift that overlaps the first doesn't shorten a trip" {
 
     """
 }
+
+// Alpha is a minute from its promised climb at T1, and an hour from its base.
+fn on_the_road(fault_at: Str, winds: [(Text, Int)] = []) -> Report {
+  alpha_report(
+    "'now':{at("07:59")}",
+    [oil_change(), fault(fault_at)],
+    row("Oil", "Alpha", "08:00"),
+    winds,
+  )
+}
+
+test "a crew on its way to a promise has to travel on from there" {
+  visits = [
+    booked("Alpha", "Fault", "T2", "09:00 09:20 10:20 10:40"),
+    booked("Alpha", "Oil", "T1", "11:40 12:00 13:00 13:20"),
+  ]
+  expect json_of(on_the_road("T2"))
+    == answer(visits, [], [change("Alpha", "Oil", "08:00", "clash", "'Fault'")])
+      .replace("18:00", "17:00")
+}
+
+test "a crew on its way to a promise can do an urgent job there instead" {
+  expect on_the_road("T1", [("10:00", 20)]).as_text() == """
+    Booked 1 of 2 jobs not begun before 2027-03-01 07:59. Times are in UTC.
+
+    Crew   Job    Turbine  Climb             Work   Descend  Down   Window closes
+    Alpha  Fault  T1       2027-03-01 08:00  08:20  09:20    09:40  09:50
+
+    Broken promises:
+    - Oil (Alpha at 2027-03-01 08:00): It clashes with: Fault. Now left out.
+
+    Left out:
+    - Oil (priority 2): Every opening from 2027-03-01 07:59 on clashes with work that has begun or is at least as urgent. The first, with Alpha at 2027-03-01 08:00, clashes with: Fault.
+
+    """
+}
