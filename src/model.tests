@@ -247,13 +247,52 @@ fn Farm.gets_down(self, job: Job, climb_at: Int, now: Int, stop: Int) -> Bool {
   true
 }
 
-// The crew suits the job, and can be there if it sets out now.
+// The crew suits the job, and can get there from where it is.
 fn Farm.is_open(self, crew: Int, job: Job, start: Int) -> Bool {
   now = @now else return @suits(@crews[crew], job, start)
   start >= now and @crews[crew].shifts.any(shift => {
-    @suits(Crew { ..@crews[crew], shifts: [shift] }, job, start)
-      and now + @trip(@whereabouts(crew, joined(@crews[crew], shift), now), job.turbine) <= start
+    if not @suits(Crew { ..@crews[crew], shifts: [shift] }, job, start) { return false }
+    whole = joined(@crews[crew], shift)
+    if @heading_for(crew, now) is some((climb_at, index)) and whole.start <= climb_at < whole.end {
+      climb_at + @trip(@jobs[index].turbine, job.turbine) <= start
+    } else {
+      now + @trip(@whereabouts(crew, whole, now), job.turbine) <= start
+    }
   })
+}
+
+// Returns the climb and the job of the crew's earliest promise that's in a shift and hasn't begun.
+fn Farm.next_promise(self, crew: Int, now: Int) -> (Int, Int)? {
+  var ahead = List<(Int, Int)>()
+  for index in 0..@jobs.size {
+    row = @row(index) else continue
+    if row.crew == crew and row.start >= now and shift_at(@crews[crew], row.start) is not none {
+      ahead.push((row.start, index))
+    }
+  }
+
+  ahead.min()
+}
+
+// The same, if the crew is on its way there.
+fn Farm.heading_for(self, crew: Int, now: Int) -> (Int, Int)? {
+  (climb_at, index) = try @next_promise(crew, now)
+  turbine = @jobs[index].turbine
+  whole = joined(@crews[crew], try shift_at(@crews[crew], climb_at))
+  if climb_at - now >= @trip(@whereabouts(crew, whole, now), turbine) { return none }
+  for other, job in @jobs {
+    if @row(other)?.crew != crew { continue }
+    visit = @begun(other) else continue
+    if visit.status == :in_danger or climb_at - @down_at(other) < @trip(job.turbine, turbine) {
+      return none
+    }
+  }
+
+  (climb_at, index)
+}
+
+fn shift_at(crew: Crew, minute: Int) -> Shift? {
+  crew.shifts.first_where(shift => shift.start <= minute < shift.end)
 }
 
 // Returns when a begun job's crew landed, or else when it's due down.

@@ -25,13 +25,63 @@ pub spec fn is_opening(request: Request, job: Int, booking: Booking) -> Bool {
   }
 }
 
-// The crew sets out like this for the remaining jobs of this shift.
+// For the remaining jobs of this shift, the crew sets out from the promise that it's on its way to,
+// at the promised climb. If there's none, it sets out now, from where it last was.
 pub spec fn sets_out(request: Request, now: Int, crew: Int, shift: Shift, from: Departure) -> Bool {
   0 <= crew < request.crews.size and any duty: Span {
-    request.crews[crew].is_duty(shift, duty)
-      and from.at == now
-      and was_last_at(request, crew, duty, from.place)
+    request.crews[crew].is_duty(shift, duty) and sets_out_in(request, now, crew, duty, from)
   }
+}
+
+pub spec fn sets_out_in(
+  request: Request,
+  now: Int,
+  crew: Int,
+  duty: Span,
+  from: Departure,
+) -> Bool {
+  if (every job in 0..request.jobs.size { not is_on_its_way(request, now, crew, duty, job) }) {
+    return from.at == now and was_last_at(request, crew, duty, from.place)
+  }
+
+  any job in 0..request.jobs.size {
+    is_on_its_way(request, now, crew, duty, job)
+      and from.place == request.jobs[job].turbine
+      and from.at == request.promised[job]?.start
+  }
+}
+
+// The job is the crew's next promise, and climbs in this duty. Setting out now would be too late
+// for it, and none of the crew's own begun visits clashes with it.
+spec fn is_on_its_way(request: Request, now: Int, crew: Int, duty: Span, job: Int) -> Bool {
+  is_next_promise(request, crew, job)
+    and request.promised[job] is some(promise)
+    and duty.start <= promise.start < duty.end
+    and (any place: Text {
+      was_last_at(request, crew, duty, place)
+        and now + request.site.travel(place, request.jobs[job].turbine) > promise.start
+    })
+    and not is_held_by_own_visit(request, job, promise)
+}
+
+// Of the crew's promises that haven't begun and climb in a shift, it's the earliest, and then the
+// first listed.
+pub spec fn is_next_promise(request: Request, crew: Int, job: Int) -> Bool {
+  climb_on_shift(request, crew, job) is some(first) and every other in 0..request.jobs.size {
+    if climb_on_shift(request, crew, other) is some(start) { (first, job) <= (start, other) }
+  }
+}
+
+// When the crew is promised to climb for the job, if that's still to come and is in one of its
+// shifts.
+pub spec fn climb_on_shift(request: Request, crew: Int, job: Int) -> Int? {
+  if not (0 <= job < request.jobs.size) { return none }
+  promise = try request.promised[job]
+  is_on_shift = any shift in request.crews[promise.crew].shifts {
+    shift.start <= promise.start < shift.end
+  }
+
+  if promise.crew == crew and is_on_shift { promise.start } else { none }
 }
 
 // The place is the turbine of the crew's last begun visit in this duty, or else its base.
@@ -87,6 +137,12 @@ pub spec fn is_held_by(request: Request, job: Int, booking: Booking, rival: Int)
 
 pub spec fn is_held(request: Request, job: Int, booking: Booking) -> Bool {
   any rival in 0..request.jobs.size { is_held_by(request, job, booking, rival) }
+}
+
+pub spec fn is_held_by_own_visit(request: Request, job: Int, booking: Booking) -> Bool {
+  any rival in 0..request.jobs.size {
+    request.begun[rival]?.crew == booking.crew and is_held_by(request, job, booking, rival)
+  }
 }
 
 // An opening that no begun visit is in the way of.
