@@ -1,7 +1,13 @@
 # Notes
 
 ## Open questions about the spec
-None.
+- **Should a promise be broken if its crew is on its way somewhere else?** Say that Alpha is a minute
+  from Oil at T1, and a more urgent row has it climb T2, an hour away, 15 min later. No one plan has
+  both rows, but an edit could. The ticket moves the crew only for the remaining jobs, and gives no
+  new reason to break a promise. So we keep the urgent row and break Oil, though Alpha may be late.
+- **Is the earliest promise one for each crew, or one for each shift?** We take one for each crew,
+  since it can only be on its way to one place. In a later shift that doesn't overlap that
+  promise's, it sets out from its base.
 
 ## Rules that must always hold
 1. Nobody is booked to climb, work or descend in wind that is at or over that stage's limit, so a
@@ -13,17 +19,19 @@ None.
 4. A crew is booked only for jobs that it has the skills for, and that fit in one of its shifts.
 5. No job is left out or made to wait, unless the weather, the crews, a begun visit or a job that is
    at least as urgent stands in its way, or it's keeping its promised time. Less urgent jobs that
-   haven't begun never change whether or when a job is booked.
+   haven't begun never change whether or when a job is booked, except that a promise may decide where
+   its crew sets out from.
 6. Every job is either begun, booked once, or left out with a reason that is true.
 7. A crew is shown as under way, or given a time to start down, only if the forecast bears that out.
 8. A promise is kept exactly, or listed with a true reason. A less urgent job that hasn't begun
-   never breaks it.
+   never breaks it, with that same exception.
 9. A plan made without `now`, fed back with nothing else changed, keeps every visit, whatever `now`
    is.
 10. The recall margin changes nothing but a recalled crew's time to start down. That time is never
     before `now`, or later than it would be without the margin. A margin of 0 is the same as none.
 11. A crew pasted back as in danger is never shown as past without `landed_at`.
 12. Every minute that a crew has to spare is a safe time to start down.
+13. Each remaining job leaves its crew time to travel from where README.md's rules put it.
 
 ## Other rules
 - Wind exactly at a limit is too strong.
@@ -51,12 +59,11 @@ None.
 - A promise is never broken so that one more job of its own priority fits.
 - An urgent job picks its crew without regard to less urgent promises, even if another crew that
   could start as soon would spare one.
-- A crew that sets out from a turbine needs time for that trip after `now`, and also for the trip
-  from its base after its shift starts.
-- A promise needs no time to set out after `now`, since its crew may be on the way already.
-- A visit climbed in a shift if it did so from the shift's first minute, and before its end. If two
-  begun visits of one crew climbed at the same minute, the last is the one that's down later, and
-  then the one whose job is listed later.
+- A promise needs no time to set out after `now`, since its crew may be on the way already. A crew
+  that could set out at `now` and arrive at the very minute isn't on its way yet.
+- A visit or a promise climbs in a shift if it does so from the shift's first minute, and before its
+  end. If two begun visits of one crew climbed at the same minute, the last is the one that's down
+  later, and then the one whose job is listed later.
 - A recalled crew needs the descent's full time, even if it's only part of the way up. One that has
   started down, and can't finish safely, is in danger.
 - A job that only begun visits keep out is `crowded_out`, and its explanation names them.

@@ -1,7 +1,7 @@
 // Finds the visits that stand in the way of a booking.
 import ./progress { Begun }
 import ./request { Booking, Request }
-import ./rules { is_obstacle }
+import ./rules { is_held_by_own_visit, is_obstacle }
 import ./timeline { Span }
 
 // Returns the starts of a job that a rival's visit rules out, if the two share a crew or a tower.
@@ -24,6 +24,25 @@ pub fn held_starts(request: Request, job: Size, rival: Size, visit: Begun) -> Sp
     start: Int.min_value(),
     end: if visit.status is :in_danger { Int.max_value() } else { released },
   }
+}
+
+// Returns whether one of the crew's own begun visits clashes with this booking.
+pub fn is_crew_held(request: Request, job: Size, booking: Booking) -> Bool {
+  require job < request.jobs.size
+  claim result == is_held_by_own_visit(request, job, booking)
+
+  for rival, row in request.begun {
+    visit = row else continue
+    if visit.crew == booking.crew and holds_up(request, job, rival, visit, booking.start) {
+      return true
+    }
+  }
+
+  false
+}
+
+fn holds_up(request: Request, job: Size, rival: Size, visit: Begun, start: Int) -> Bool {
+  visit.status is :in_danger or start < held_starts(request, job, rival, visit).end
 }
 
 // Returns the jobs, begun or booked, that clash with this booking, in the order listed.
@@ -62,9 +81,7 @@ fn stands_in_the_way(
 
   is_same_tower = request.jobs[rival].turbine == request.jobs[job].turbine
   if request.begun[rival] is some(visit) and (is_same_tower or visit.crew == booking.crew) {
-    if visit.status is :in_danger or booking.start < held_starts(request, job, rival, visit).end {
-      return true
-    }
+    if holds_up(request, job, rival, visit, booking.start) { return true }
   }
 
   theirs = bookings[rival] else return false

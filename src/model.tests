@@ -693,20 +693,42 @@ test "less urgent jobs make no difference to whether or when a job is booked" (s
   }
 }
 
-test "less urgent jobs that haven't begun break no promise, and move no job" (seed: u64) {
-  var farm = random_replan(seed), rng = random.new(seed)
+fn Farm.with_only(self, keeps: fn(Int) -> Bool) -> Farm {
+  var fewer = Farm { ..self, jobs: [], promises: [] }
+  for index, job in @jobs {
+    if not keeps(index) { continue }
+    fewer.jobs.push(job)
+    fewer.promises.extend(@promises.filter(row => row.job == job.name))
+  }
+
+  fewer
+}
+
+// Takes out the less urgent jobs that haven't begun. But a crew's next promise stays, if taking it
+// out would change which job the crew is on its way to.
+fn Farm.without_less_urgent(self, priority: Int) -> Farm {
+  now = @now else panic("it's a replan")
+  var kept = List.filled_by(@jobs.size, i => @jobs[i].priority <= priority or @begun(i) is not none)
+  fewest = @with_only(index => kept[index])
+  for crew in 0..@crews.size {
+    before = @heading_for(crew, now).map(next => @jobs[next.1].name)
+    after = fewest.heading_for(crew, now).map(next => fewest.jobs[next.1].name)
+    if before != after and @next_promise(crew, now) is some(next) { kept[next.1] = true }
+  }
+
+  @with_only(index => kept[index])
+}
+
+test "less urgent jobs that haven't begun only matter by putting a crew on its way" (seed: u64) {
+  var farm = if each(true, false) { random_replan(seed) } else { random_busy_day(seed) }
+  var rng = random.new(seed)
   for i in 0..6 { farm.jobs.push(random_job(edit rng, "extra job {i}")) }
   among_all = farm.promises_of(plan(farm.request()))
   for priority in 1..=2 {
-    var fewer = Farm { ..farm, jobs: [], promises: [] }
-    for index, job in farm.jobs {
-      if job.priority > priority and farm.begun(index) is none { continue }
-      fewer.jobs.push(job)
-      fewer.promises.extend(farm.promises.filter(row => row.job == job.name))
-    }
-
+    fewer = farm.without_less_urgent(priority)
     alone = fewer.promises_of(plan(fewer.request()))
     for job in fewer.jobs {
+      if job.priority > priority { continue }
       before = alone.first_where(row => row.job == job.name)
       after = among_all.first_where(row => row.job == job.name)
       expect after?.climb_at == before?.climb_at

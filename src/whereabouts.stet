@@ -1,7 +1,8 @@
 // Where and when a crew sets out for its remaining jobs. That's a guess from the request's rows.
+import ./clashes { is_crew_held }
 import ./crews { Departure }
 import ./request { Request }
-import ./rules { rank_in, sets_out, was_last_at }
+import ./rules { climb_on_shift, is_next_promise, rank_in, sets_out, sets_out_in, was_last_at }
 import ./timeline { Span }
 
 // Returns a departure for each of the crew's shifts.
@@ -16,8 +17,8 @@ pub fn departures(request: Request, now: Int, crew: Size) -> List<Departure> {
     }
   }
 
-  request.crews[crew].duties()
-    .map(duty => Departure { place: last_place(request, crew, duty), at: now })
+  next = next_promise(request, crew)
+  request.crews[crew].duties().map(duty => departure(request, now, crew, duty, next))
 }
 
 pub spec fn are_departures(request: Request, now: Int, crew: Int, by_shift: [Departure]) -> Bool {
@@ -27,6 +28,53 @@ pub spec fn are_departures(request: Request, now: Int, crew: Int, by_shift: [Dep
       sets_out(request, now, crew, shifts[i], from) == (from == by_shift[i])
     }
   }
+}
+
+fn departure(request: Request, now: Int, crew: Size, duty: Span, next: Size?) -> Departure {
+  require crew < request.crews.size
+  proved require every job: Int { is_next_promise(request, crew, job) == (next == job) }
+  claim every from: Departure {
+    sets_out_in(request, now, crew, duty, from) == (from == result)
+  }
+
+  place = last_place(request, crew, duty)
+  if next is some(job)
+      and request.promised[job] is some(promise)
+      and duty.start <= promise.start < duty.end
+      and promise.start < now + request.site.travel(place, request.jobs[job].turbine)
+      and not is_crew_held(request, job, promise) {
+    return Departure { place: request.jobs[job].turbine, at: promise.start }
+  }
+
+  Departure { place, at: now }
+}
+
+// Returns the only job that the crew could be on its way to.
+fn next_promise(request: Request, crew: Size) -> Size? {
+  require crew < request.crews.size
+  claim every job: Int { is_next_promise(request, crew, job) == (result == job) }
+
+  var next: Size? = none, earliest = 0
+  for job, row in request.promised {
+    invariant if next is some(held) {
+      held < job and climb_on_shift(request, crew, held) == earliest
+    }
+
+    invariant every done in 0..job {
+      if climb_on_shift(request, crew, done) is some(start) {
+        next is some(held) and (earliest, held) <= (start, done)
+      }
+    }
+
+    promise = row else continue
+    if promise.crew != crew or (next is not none and earliest <= promise.start) { continue }
+    if request.crews[crew].shifts.any(shift => shift.start <= promise.start < shift.end) {
+      next = job
+      earliest = promise.start
+    }
+  }
+
+  next
 }
 
 fn last_place(request: Request, crew: Size, duty: Span) -> Text {
