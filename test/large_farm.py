@@ -167,3 +167,23 @@ for row, plain in zip(cautious["begun"], replan["begun"]):
             assert at in winds and winds[at] < descent["wind_limit"], row
         row["descend_by"] = plain["descend_by"]
 assert cautious == replan
+
+# The next day, the crews that were in danger still are, except for one that's known to be down.
+LATER = NOW + 1440
+stuck = [row for row in replan["begun"] if row["status"] == "in_danger"]
+assert len(stuck) >= 2
+stuck.pop()["landed_at"] = stamp(LATER)
+request.update(now=stamp(LATER), promised=replan["begun"] + replan["booked"])
+next_day = plan_of(request)
+check(next_day)
+assert [row for row in next_day["begun"] if row["status"] == "in_danger"] == stuck
+for held, row in itertools.product(stuck, next_day["booked"]):
+    assert held["crew"] != row["crew"] and held["turbine"] != row["turbine"], (held, row)
+
+# A shift inside another changes nothing, even if every job that's left has to be booked afresh.
+request["promised"] = next_day["begun"]
+afresh = plan_of(request)
+shift_end = next(end for start, end in shifts if start <= LATER < end)
+for crew in request["crews"]:
+    crew["shifts"].append({"start": stamp(LATER), "end": stamp(shift_end)})
+assert plan_of(request) == afresh
