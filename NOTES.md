@@ -66,4 +66,8 @@
   later, and then the one whose job is listed later.
 - A recalled crew needs the descent's full time, even if it's only part of the way up. One that has
   started down, and can't finish safely, is in danger.
+- A crew that's on its way to a promise has to go there first, so the trip out in a
+  `no_crew_on_shift` explanation is by way of that turbine.
+- A row that was `in_danger`, and isn't due down yet, goes by the forecast. So a better forecast can
+  end the alarm.
 - A job that only begun visits keep out is `crowded_out`, and its explanation names them.

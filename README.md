@@ -43,12 +43,13 @@ any offset. Use one unit and one measure for all winds and limits, such as hub-h
 | `crews` | `name`, `base`, optional `skills`, and `shifts`, each with a `start` and an `end` |
 | `jobs` | `name`, `turbine`, `priority` (1 is the most urgent), optional `skills`, and `climb`, `work` and `descent`, each with `minutes` and a `wind_limit` |
 | `now` | Optional: the time to replan from |
-| `promised` | Optional, and only with `now`: `job`, `crew` and `climb_at`, in at most one row for each job |
+| `promised` | Optional, and only with `now`: `job`, `crew`, `climb_at`, and optional `landed_at` and `status`, in at most one row for each job |
 | `recall_margin_minutes` | Optional: how much earlier to call a recalled crew down. It's a whole number in the range of `site.travel_minutes`, and 0 if left out. Without `now` it has no effect |
 
 ## Replanning
 To replan, add `now`, and paste the last plan's `booked` and `begun` rows into `promised`. Their
-other fields are ignored. With these lines at the top of the demo's request:
+fields that the table above doesn't name are ignored. With these lines at the top of the demo's
+request:
 
 ```json
 "now": "2027-03-01T09:00:00Z",
@@ -79,20 +80,25 @@ Broken promises:
 ```
 
 **Begun visits.** A row that climbs before `now` is taken to be running as promised, with its job's
-present minutes, whatever the skills, shifts or other rows say. It's never moved or rebooked. **To
-have it booked again, remove its row,** as you should if the crew never went up, or came down early.
-Its status is the first of these that applies:
+present minutes, whatever the skills, shifts or other rows say. It's never moved or rebooked. If the
+crew never went up, remove its row. Its status is the first of these that applies:
 
 | `status` | What it means |
 |-|-|
-| `past` | It was due down at or before `now`. The planner can't know that it really is down. |
+| `past` | It has `landed_at`. Or it was due down at or before `now`, and its row's `status` isn't `in_danger`, though then the planner can't know that it really is down. |
 | `under_way` | All that remains, from `now`, is safe. |
 | `recalled` | The crew can stop early. It can safely stay until `descend_by`, and then make a whole descent. With no margin, that's the last such minute. An earlier descent isn't always safe. |
-| `in_danger` | There's no such minute. The text plan opens with these crews, and then those recalled. |
+| `in_danger` | There's no such minute, or it was in danger, is due down, and isn't known to be down. The text plan opens with these crews, and then those recalled. |
 
 Keep a reading from `now` or just before it in the forecast, or every crew that's aloft is in danger.
 A begun visit holds its crew and tower until its planned down time, with travel as usual, even if
-it's recalled. One that's in danger holds both for the whole plan.
+it's recalled. One that's in danger holds both for the whole plan. A row's `status` has no effect
+but to keep a crew in danger where it would be past.
+
+**When a crew is down, add `landed_at` to its row.** It's a time after `climb_at` and no later than
+`now`, and null is the same as none. It replaces the planned down time in every rule, so the crew and
+the tower are free from then. The job isn't booked again, so **list any unfinished work as a new
+job.** Don't remove the row, since it says where the crew is.
 
 **Time to spare.** To allow for a missed radio call or for stowing tools, add this to the request
 above:
@@ -123,14 +129,25 @@ the first of these that's true in the new plan:
 | `clash` | It clashes with a begun visit, a more urgent job's visit, or an equally urgent kept promise that climbs earlier, or as early and is listed first in `jobs`. `clashes_with` names them all. |
 
 **The remaining jobs,** including those with broken promises, are booked around the kept promises
-that are at least as urgent. For these, a crew sets out no sooner than `now`, from the turbine of its
-last begun visit that climbed in that shift, or else from its base. Reasons for leaving a job out
-only consider climbs from `now` on.
+that are at least as urgent. Reasons for leaving one out only consider climbs from `now` on.
+
+For these jobs, a crew needs time to travel from where it is, and also the trip from its base after
+its shift starts. **A crew's place is a guess from the rows,** so check it with the crew.
+- It sets out no sooner than `now`, from the turbine of its last begun visit that climbed in that
+  shift, or else from its base.
+- But take its earliest promise that hasn't begun and climbs in a shift, or on a tie the job that's
+  listed first. The crew is on its way there if setting out at `now` would be too late, and none of
+  its own begun visits clashes with that promise. In that shift it then sets out from that turbine,
+  no sooner than the promised climb, whether or not the promise is kept. In this way alone, a less
+  urgent promise may affect more urgent jobs and their promises.
+- In both of those, shifts that overlap count as one, however many. Shifts that only touch don't. A
+  job still has to fit in a single shift.
 
 With `now`, the JSON ends with two more lists, in the order that the jobs are listed. `begun` has
-`crew`, `job`, `turbine`, `climb_at`, `status` and `descend_by`, which is null unless it's recalled.
-Those jobs are in neither `booked` nor `left_out`. `changes` has each broken promise's `crew`, `job`
-and `climb_at`, with `why` and `clashes_with`.
+`crew`, `job`, `turbine`, `climb_at`, `status`, `descend_by`, which is null unless it's recalled,
+and `landed_at`, which is null unless its row has one. Those jobs are in neither `booked` nor
+`left_out`. `changes` has each broken promise's `crew`, `job` and `climb_at`, with `why` and
+`clashes_with`.
 
 ## The library
 Add it to a Stet project with `stet add DIR farm/windplan`, where DIR is this folder. windplan.stet
@@ -138,6 +155,7 @@ lists what you can import. `plan` returns an outcome for each job. It reads no f
 and its times are minutes since 1970. To replan, give it a request from `as_of`. An outcome may then
 be `:begun`, and `changes` lists the broken promises. For a margin, pass `recall_margin: 15` to
 `Request.new`. `as_of` keeps it, and a recalled visit's `spare_minutes` says how much of it there is.
+A `Promise` takes `landed_at`, and `was_in_danger: true` if the last plan had its visit in danger.
 
 ```
 import farm/windplan {
@@ -159,6 +177,11 @@ later = request.as_of(20, [Promise { job: "Oil", crew: "Alpha", climb_at: 90 }])
 replanned = plan(later)
 expect replanned[0] is :booked(moved) and moved.climb_at == 35
 expect changes(later, replanned)[0].why == :weather
+
+row = Promise { job: "Oil", crew: "Alpha", climb_at: 15, was_in_danger: true }
+expect plan(request.as_of(200, [row]))[0] is :begun(stuck) and stuck.status == :in_danger
+landed = Promise { ..row, landed_at: 190 }
+expect plan(request.as_of(200, [landed]))[0] is :begun(down) and down.status == :past
 ```
 
 ## How it decides
@@ -166,13 +189,14 @@ expect changes(later, replanned)[0].why == :weather
   the limit of the stage that the crew is in. Gaps, and times outside the forecast, are unsafe.
 - **Crews.** One crew needs all of a job's skills. The trip from its base, the job and the trip back
   have to fit in one shift. A tower has one crew on it at a time.
-- **Competing jobs.** The most urgent are booked first, each as early as it can go. Less urgent jobs
-  that haven't begun make no difference to whether or when a job is booked, though they may change
-  its crew if it isn't keeping a promise. If jobs of one priority are crowded out, it tries up to 11
-  other orders for that priority. For the first ten priorities where some still are, it also tries
-  steering work away from the crews that they need. A try is kept if it fits more of that priority,
-  every more urgent job starts when it did, and it breaks no promise that's at least as urgent. That
-  search can miss a plan that fits more.
+- **Competing jobs.** The most urgent are booked first, each as early as it can go. Unless their
+  promises decide where a crew sets out from, less urgent jobs that haven't begun make no difference
+  to whether or when a job is booked, though they may change its crew if it isn't keeping a promise.
+  If jobs of one priority are crowded out, it tries up to 11 other orders for that priority. For the
+  first ten priorities where some still are, it also tries steering work away from the crews that
+  they need. A try is kept if it fits more of that priority, every more urgent job starts when it
+  did, and it breaks no promise that's at least as urgent. That search can miss a plan that fits
+  more.
 - **Reasons.** A job that's left out gets the first of these that applies: `no_qualified_crew`,
   `no_window_for_work`, `no_window_for_climb`, `no_time_to_descend`, `no_crew_on_shift` and
   `crowded_out`.
@@ -208,15 +232,14 @@ These are proved of every replan too:
 - A begun visit's status is the first that applies. A crew that's under way, or starts down at
   `descend_by`, meets no wind at or over its stage's limit and no gap, from `now` until it's on the
   ground.
-- `descend_by` is the last safe time to start down, less the margin, or `now` if that's later. If it
-  isn't safe to start down then, it's the first safe time after that.
-- The minutes to spare are those from `descend_by` to the last safe time. **They aren't always all
-  safe times to start down,** as "Time to spare" explains.
+- A visit with `landed_at` is past. One that was in danger is never past without it.
+- Every minute that a crew has to spare is just as safe a time to start down. No other unbroken run
+  of safe times gives more of the margin, and no later one gives as much.
 - The margin changes no begun visit's status, and never makes `descend_by` later.
-- No visit climbs before `now`, or uses a begun visit's crew or tower before that's due down and
-  there's been time to travel. None uses the crew or the tower of one that's in danger.
-- Unless it's keeping a promise, a crew has time to get to its job after `now`, from its last begun
-  visit of that shift or else its base.
+- No visit climbs before `now`, or uses a begun visit's crew or tower before that has landed, or else
+  is due down, and there's been time to travel. None uses the crew or the tower of one in danger.
+- Unless it's keeping a promise, a crew has time to get to its job from where "The remaining jobs"
+  puts it. Two shifts that overlap always put it in the same place.
 - Each promise that hasn't begun is either kept exactly, or listed by `changes` with the first reason
   that's true. A clash lists just the jobs that break it, and none of those is less urgent, unless it
   has begun.
@@ -231,9 +254,10 @@ These are proved of what goes into a plan, and what's made from it:
 - Building them fails for just these faults: two readings for one time, two crews or two jobs with
   one name, an unknown place, a route from a place to itself, or two times for one route.
 - `as_of` gives each job the promise that names it, which has begun just if it climbs before `now`.
-  It fails just for an unknown job or crew, or two rows for one job.
+  It fails just for an unknown job or crew, two rows for one job, or a `landed_at` that's out of
+  its range.
 - The command's report has one row for each job, and one for each broken promise. Each row has the
-  plan's crew and times, including a recalled crew's `descend_by` and minutes to spare.
+  plan's crew and times, including `landed_at`, `descend_by` and the minutes to spare.
 
 The proofs start at the library's values and stop at the report's rows. They cover calls that
 return, and don't show that every call does. Overflow and indexes that aren't proved safe are
@@ -241,17 +265,17 @@ checked at run time. So are the ranges of winds, times and priorities, and that 
 it starts.
 
 These are only tested:
-- Reading JSON and timestamps, which fault a refusal names, and the exit codes.
+- Reading JSON and timestamps, including a row's `status` and `landed_at`, which fault a refusal
+  names, and the exit codes.
 - That the command gives each status and reason its right name. For example, it's proved that `plan`
   finds each crew that's in danger, but only tested that the command shows it as `in_danger`.
 - The order of the report's rows and of `clashes_with`, the explanations, and printing the text or
   the JSON. That includes putting the crews in danger first.
-- Which begun visit counts as a crew's last, if two climbed at the same minute.
 - Which wind or gap is blamed, if a window closes for more than one.
 - Which other orders and crews are tried, and so what they gain. The tests have small farms that fit
   only in the tenth order, only in the eleventh, or only by freeing a specialist.
 - That taking the less urgent jobs that haven't begun out of a request changes no other job's start,
-  and saves no other job's promise.
+  and saves no other job's promise, so long as that doesn't change where a crew is heading.
 - That the margin changes no booking, reason or broken promise.
 
 Plans and replans for small random farms are also compared with a model that tries every minute, and

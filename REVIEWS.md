@@ -17,6 +17,7 @@
 
 ### For the owner to decide
 README.md or NOTES.md allows each of these, but each could hurt a crew. The worst come first.
+Cases 1 to 4 have since been fixed.
 
 Unless it says otherwise, the wind is 5, with a reading every 10 min, and trips take 15 min. Alpha
 climbed T1 at 08:00, for a 20 min climb, 240 min of work and a 20 min descent, with limits of 12, 15
@@ -67,7 +68,7 @@ and 12.
 
 ### For the owner to decide
 README.md or NOTES.md allows each of these, but each could hurt a crew or a job. The worst come
-first.
+first. Cases 1 to 3 have since been fixed.
 
 Unless it says otherwise, the wind is 5, with a reading every 10 min. Alpha works from Depot, 07:00
 to 17:00. Trips take 15 min, but in cases 1 to 3, T1 is 60 min from both Depot and T2. Each job has a
