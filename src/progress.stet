@@ -40,9 +40,9 @@ pub spec fn is_true_status(
   fits_forecast(visit.status, visit.spare_minutes, job, forecast, visit.climb_at, now, margin)
 }
 
-// What each status says about a visit. That includes that no status above it applies. A recalled
-// crew gets the longest unbroken run of safe times to start down, up to the margin, and the latest
-// on a tie.
+// What each status says about a visit, going by the forecast alone. That includes that no status
+// above it applies. A recalled crew gets the longest unbroken run of safe times to start down, up
+// to the margin, and the latest on a tie.
 spec fn fits_forecast(
   status: Status,
   spare: Int,
@@ -152,6 +152,7 @@ pub proof fn status_is_borne_out(
       visit.climb_at + job.climb.minutes + job.work.minutes,
     )
   } else if visit.status is :recalled(by) {
+    // Each minute that the crew has to spare is a time at which it could start down.
     prove every stop in by..=by + visit.spare_minutes {
       gets_down(job, forecast, visit.climb_at, now, stop)
     } by {
