@@ -56,8 +56,11 @@ test "a bad request exits with 1, and one that can't be read with 2" with scenar
         stderr: "windplan: a route names \"T7\", which isn't in site.places\n",
       }
 
-    expect run_command("x")
-      == CommandResult { exit_code: 2, stderr: "windplan: \"x\": no such file or folder\n" }
+    expect run_command("missing.json") == CommandResult {
+      exit_code: 2,
+      stderr: "windplan: \"missing.json\": no such file or folder\n",
+    }
+
     expect run_command("--yaml").exit_code == 2
   })
 }

@@ -1,6 +1,6 @@
 // Which promises a replan keeps, and what it says of the others.
 import /src/input { InvalidRequest }
-import ./day { Day, answer, booked, change, crew, job, row, shift }
+import ./day { Day, answer, booked, change, crew, job, row, shift, short_day }
 
 test "promises are kept, though they could go sooner" {
   day = Day {
@@ -50,6 +50,29 @@ test "the weather and a shorter shift break promises" {
   ]
   changes = [change("Alpha", "Oil", "07:15", "weather"), change("Bravo", "Bolts", "13:00", "crew")]
   expect day.json_plan() == answer(visits, [], changes)
+}
+
+test "wind at the limit, or no time for the trip back, breaks a promise" {
+  day = Day {
+    ..short_day,
+    now: "07:00",
+    wind_changes: [("09:00", 12), ("10:00", 5)],
+    jobs: [job("Oil", "T1", 1, 60, work_limit: 12), job("Bolts", "T2", 2, 60, work_limit: 12)],
+    promised: [row("Oil", "Alpha", "08:00"), row("Bolts", "Alpha", "15:10")],
+  }
+
+  expect day.text_plan() == """
+    Booked 2 of 2 jobs not begun before 2027-03-01 07:00. Times are in UTC.
+
+    Crew   Job    Turbine  Climb             Work   Descend  Down   Window closes
+    Alpha  Oil    T1       2027-03-01 10:00  10:20  11:20    11:40  17:00
+    Alpha  Bolts  T2       2027-03-01 11:55  12:15  13:15    13:35  17:00
+
+    Broken promises:
+    - Oil (Alpha at 2027-03-01 08:00): The weather no longer allows it. Moved to Alpha at 2027-03-01 10:00.
+    - Bolts (Alpha at 2027-03-01 15:10): The crew lacks a skill, or a shift that holds it and both trips. Moved to Alpha at 2027-03-01 11:55.
+
+    """
 }
 
 test "a promise to an unknown crew is refused" {

@@ -1,6 +1,6 @@
 // Whether a crew is taken to be down, going by its row's `landed_at` and `status`.
 import /src/input { InvalidRequest }
-import ./day { Day, answer, at, begun, booked, job, remote_t1, row }
+import ./day { Day, answer, at, begun, booked, crew, job, remote_t1, row, short_day }
 
 const gearbox = job("Gearbox", "T1", 2, 240, work_limit: 15)
 
@@ -87,4 +87,33 @@ test "a row's status counts only if it's in_danger, and the crew is due down but
   ] {
     expect in_the_storm(now, fields).text_plan().contains("{ending}\n")
   }
+}
+
+test "a landing ends the alarm, and so does a better forecast before the crew is due down" {
+  day = Day {
+    ..short_day,
+    now: "11:00",
+    crews: [crew("Alpha"), crew("Bravo")],
+    jobs: [
+      job("Oil", "T1", 2, 60, work_limit: 12),
+      job("Gearbox", "T2", 2, 240, work_limit: 12),
+      fault("T1"),
+    ],
+    promised: [
+      row("Oil", "Alpha", "08:00", "'status':'in_danger','landed_at':{at("10:50")}"),
+      row("Gearbox", "Bravo", "08:00", "'status':'in_danger'"),
+    ],
+  }
+
+  expect day.text_plan() == """
+    Booked 1 of 1 job not begun before 2027-03-01 11:00. Times are in UTC.
+
+    Crew   Job    Turbine  Climb             Work   Descend  Down   Window closes
+    Alpha  Fault  T1       2027-03-01 11:00  11:20  12:20    12:40  17:00
+
+    Begun:
+    - Alpha at T1 (Oil, climbed 2027-03-01 08:00): Past, and taken to be down.
+    - Bravo at T2 (Gearbox, climbed 2027-03-01 08:00): Under way, and the rest of it is safe.
+
+    """
 }

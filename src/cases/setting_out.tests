@@ -57,6 +57,21 @@ test "a second shift that overlaps the first doesn't shorten a trip" {
     """
 }
 
+test "a second shift that only touches the first starts from the base" {
+  shifts = [shift("07:00", "11:00"), shift("11:00", "17:00")]
+  day = Day { ..oil_and_fault("11:00", "T2"), step: 60, crews: [crew("Alpha", [], shifts)] }
+  expect day.text_plan() == """
+    Booked 1 of 1 job not begun before 2027-03-01 11:00. Times are in UTC.
+
+    Crew   Job    Turbine  Climb             Work   Descend  Down   Window closes
+    Alpha  Fault  T2       2027-03-01 11:15  11:35  12:35    12:55  17:00
+
+    Begun:
+    - Alpha at T1 (Oil, climbed 2027-03-01 08:00): Past, and taken to be down.
+
+    """
+}
+
 test "a crew on its way to a promise has to travel on from there" {
   visits = [
     booked("Alpha", "Fault", "T2", "09:00 09:20 10:20 10:40 17:00"),
@@ -79,6 +94,22 @@ test "a crew on its way to a promise can do an urgent job there instead" {
 
     Left out:
     - Oil (priority 2): Every opening from 2027-03-01 07:59 on clashes with work that has begun or is at least as urgent. The first, with Alpha at 2027-03-01 08:00, clashes with: Fault.
+
+    """
+}
+
+test "a promise isn't broken just because its crew is on its way elsewhere" {
+  promised = [row("Oil", "Alpha", "08:00"), row("Fault", "Alpha", "08:15")]
+  day = Day { ..oil_and_fault("07:59", "T2"), step: 60, promised }
+  expect day.text_plan() == """
+    Booked 2 of 2 jobs not begun before 2027-03-01 07:59. Times are in UTC.
+
+    Crew   Job    Turbine  Climb             Work   Descend  Down   Window closes
+    Alpha  Fault  T2       2027-03-01 08:15  08:35  09:35    09:55  17:00
+    Alpha  Oil    T1       2027-03-01 10:55  11:15  12:15    12:35  17:00
+
+    Broken promises:
+    - Oil (Alpha at 2027-03-01 08:00): It clashes with: Fault. Moved to Alpha at 2027-03-01 10:55.
 
     """
 }
