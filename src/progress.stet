@@ -24,7 +24,71 @@ pub type Status =
   | recalled(descend_by: Int)  // The crew has to stop early, and start down at this minute.
   | in_danger  // There's no safe way down, or it was in danger and isn't known to be down.
 
-// What the row says of a crew comes before what the forecast does.
+// Returns when the crew landed, or else when it's due down.
+pub fn Begun.down_at(self, job: Job) -> Int { @landed_at else (@climb_at + job.minutes()) }
+
+internal spec fn Begun.row(self) -> Row {
+  Row { crew: @crew, climb_at: @climb_at, landed_at: @landed_at, was_in_danger: @was_in_danger }
+}
+
+pub fn begun_visit(row: Row, job: Job, forecast: Forecast, now: Int, margin: Minutes) -> Begun {
+  claim result.row() == row and is_true_status(result, job, forecast, now, margin)
+
+  Row { crew, climb_at, landed_at, was_in_danger } = row
+  outlook = Outlook { job, forecast, climb_at, now }
+  (status, spare_minutes) = outlook.status(landed_at, was_in_danger, margin)
+  Begun { crew, climb_at, status, spare_minutes, landed_at, was_in_danger }
+}
+
+// What lies ahead of a crew that has climbed for a job. The weather before `now` makes no
+// difference, since the crew has already been through it.
+pub data Outlook { job: read Job, forecast: read Forecast, climb_at: Int, now: Int }
+
+// Returns the visit's status, and the minutes that a recalled crew has to spare.
+pub fn Outlook.status(
+  self,
+  landed_at: Minute?,
+  was_in_danger: Bool,
+  margin: Minutes,
+) -> (Status, Int) {
+  claim @has_status(result.0, result.1, landed_at, was_in_danger, margin)
+
+  if landed_at is not none { return (:past, 0) }
+  down_at = @climb_at + @job.minutes()
+  if down_at <= @now {
+    return (if was_in_danger { :in_danger } else { :past }, 0)
+  }
+
+  descend_at = down_at - @job.descent.minutes
+  if descend_at < @now {
+    closes = @forecast.calm_until(@now, @job.descent.wind_limit)
+    return (if down_at <= closes { :under_way } else { :in_danger }, 0)
+  }
+
+  stops = Times.of([Span { start: @now, end: @latest_stay() + 1 }])
+  safe_stops = stops.intersection(@job.descent.calm_starts(@forecast, 0))
+  prove every stop: Int { safe_stops.has(stop) == @can_stop_at(stop) }
+  if safe_stops.last() == descend_at { return (:under_way, 0) }
+
+  // An earlier descent isn't always safe, so the margin can't simply be taken off the last one.
+  run = safe_stops.longest_run(margin + 1) else return (:in_danger, 0)
+  (:recalled(run.start), run.end - 1 - run.start)
+}
+
+// Returns when the work ends, or the wind stops the climb or the work, whichever is first.
+fn Outlook.latest_stay(self) -> Int {
+  claim every stop: Int {
+    (stop <= result) == (stop <= @planned_stop() and @can_stay_until(stop))
+  }
+
+  work_at = @climb_at + @job.climb.minutes
+  climb_closes = @forecast.calm_until(@now, @job.climb.wind_limit)
+  if climb_closes < work_at { return climb_closes }
+  min(@forecast.calm_until(max(@now, work_at), @job.work.wind_limit), work_at + @job.work.minutes)
+}
+
+// The rest of this file is for claims. None of it runs.
+
 pub spec fn is_true_status(
   visit: Begun,
   job: Job,
@@ -32,104 +96,90 @@ pub spec fn is_true_status(
   now: Int,
   margin: Int,
 ) -> Bool {
-  if visit.landed_at is not none { return visit.status is :past and visit.spare_minutes == 0 }
-  if visit.was_in_danger and visit.climb_at + job.minutes() <= now {
-    return visit.status is :in_danger and visit.spare_minutes == 0
-  }
-
-  fits_forecast(visit.status, visit.spare_minutes, job, forecast, visit.climb_at, now, margin)
+  Outlook { job, forecast, climb_at: visit.climb_at, now }.has_status(
+    visit.status, visit.spare_minutes, visit.landed_at, visit.was_in_danger, margin,
+  )
 }
 
-// What each status says about a visit, going by the forecast alone. That includes that no status
-// above it applies. A recalled crew gets the longest unbroken run of safe times to start down, up
-// to the margin, and the latest on a tie.
-spec fn fits_forecast(
+// What each status says about a visit. That includes that no status above it applies. A recalled
+// crew gets the longest unbroken run of safe times to start down, up to the margin, and the latest
+// on a tie.
+spec fn Outlook.has_status(
+  self,
   status: Status,
   spare: Int,
-  job: Job,
-  forecast: Forecast,
-  climb_at: Int,
-  now: Int,
+  landed_at: Minute?,
+  was_in_danger: Bool,
   margin: Int,
 ) -> Bool {
   if status is not :recalled(_) and spare != 0 { return false }
-  if climb_at + job.minutes() <= now { return status is :past }
-  if can_finish(job, forecast, climb_at, now) { return status is :under_way }
+  is_due_down = @climb_at + @job.minutes() <= @now
+  if landed_at is not none or (is_due_down and not was_in_danger) { return status is :past }
+  if is_due_down { return status is :in_danger }
+  if @can_finish() { return status is :under_way }
   match status {
     :recalled(by) => 0 <= spare <= margin
-      and can_stop_throughout(job, forecast, climb_at, now, by, by + spare)
+      and @can_stop_throughout(by, by + spare)
       and every first: Int {
         every last in first..=first + margin {
-          if can_stop_throughout(job, forecast, climb_at, now, first, last) {
-            (last - first, first) <= (spare, by)
-          }
+          if @can_stop_throughout(first, last) { (last - first, first) <= (spare, by) }
         }
       }
-    :in_danger => every stop: Int { not can_stop_at(job, forecast, climb_at, now, stop) }
+    :in_danger => every stop: Int { not @can_stop_at(stop) }
     else => false
   }
 }
 
-spec fn can_finish(job: Job, forecast: Forecast, climb_at: Int, now: Int) -> Bool {
-  descend_at = climb_at + job.climb.minutes + job.work.minutes
-  can_stay_until(job, forecast, climb_at, now, descend_at)
-    and forecast.stays_calm(max(now, descend_at), climb_at + job.minutes(), job.descent.wind_limit)
+// When the crew starts down, if it does all of the work.
+spec fn Outlook.planned_stop(self) -> Int { @climb_at + @job.climb.minutes + @job.work.minutes }
+
+spec fn Outlook.can_finish(self) -> Bool {
+  @can_stay_until(@planned_stop()) and @can_descend_at(@planned_stop())
 }
 
-spec fn can_stop_at(job: Job, forecast: Forecast, climb_at: Int, now: Int, stop: Int) -> Bool {
-  now <= stop <= climb_at + job.climb.minutes + job.work.minutes
-    and can_stay_until(job, forecast, climb_at, now, stop)
-    and forecast.stays_calm(stop, stop + job.descent.minutes, job.descent.wind_limit)
+spec fn Outlook.can_stop_at(self, stop: Int) -> Bool {
+  @now <= stop <= @planned_stop() and @can_stay_until(stop) and @can_descend_at(stop)
 }
 
-spec fn can_stop_throughout(
-  job: Job,
-  forecast: Forecast,
-  climb_at: Int,
-  now: Int,
-  first: Int,
-  last: Int,
-) -> Bool {
-  every stop in first..=last { can_stop_at(job, forecast, climb_at, now, stop) }
+spec fn Outlook.can_stop_throughout(self, first: Int, last: Int) -> Bool {
+  every stop in first..=last { @can_stop_at(stop) }
 }
 
 // What's left of the climb and the work is calm, up to `stop`.
-spec fn can_stay_until(job: Job, forecast: Forecast, climb_at: Int, now: Int, stop: Int) -> Bool {
-  work_at = climb_at + job.climb.minutes
-  forecast.stays_calm(now, min(work_at, stop), job.climb.wind_limit)
-    and forecast.stays_calm(max(now, work_at), stop, job.work.wind_limit)
+spec fn Outlook.can_stay_until(self, stop: Int) -> Bool {
+  work_at = @climb_at + @job.climb.minutes
+  @forecast.stays_calm(@now, min(work_at, stop), @job.climb.wind_limit)
+    and @forecast.stays_calm(max(@now, work_at), stop, @job.work.wind_limit)
+}
+
+// What's left of a descent that starts at `stop` is calm.
+spec fn Outlook.can_descend_at(self, stop: Int) -> Bool {
+  @forecast.stays_calm(max(@now, stop), stop + @job.descent.minutes, @job.descent.wind_limit)
 }
 
 // A crew that does as its status says meets no harmful weather from now until it's on the ground.
 // That holds however much of its time to spare it uses.
 pub spec fn is_borne_out(visit: Begun, job: Job, forecast: Forecast, now: Int) -> Bool {
+  outlook = Outlook { job, forecast, climb_at: visit.climb_at, now }
   planned = visit.climb_at + job.climb.minutes + job.work.minutes
   match visit.status {
     :past => (visit.landed_at else (planned + job.descent.minutes)) <= now
-    :under_way => gets_down(job, forecast, visit.climb_at, now, planned)
+    :under_way => outlook.gets_down(planned)
     :recalled(by) => now <= by <= by + visit.spare_minutes < planned
-      and every stop in by..=by + visit.spare_minutes {
-        gets_down(job, forecast, visit.climb_at, now, stop)
-      }
+      and every stop in by..=by + visit.spare_minutes { outlook.gets_down(stop) }
     :in_danger => true
   }
 }
 
-spec fn gets_down(job: Job, forecast: Forecast, climb_at: Int, now: Int, descend_at: Int) -> Bool {
-  work_at = climb_at + job.climb.minutes
-  is_harmless_from(forecast, now, climb_at, min(work_at, descend_at), job.climb.wind_limit)
-    and is_harmless_from(forecast, now, work_at, descend_at, job.work.wind_limit)
-    and is_harmless_from(
-      forecast,
-      now,
-      descend_at,
-      descend_at + job.descent.minutes,
-      job.descent.wind_limit,
-    )
+spec fn Outlook.gets_down(self, stop: Int) -> Bool {
+  work_at = @climb_at + @job.climb.minutes
+  @is_rest_harmless(@climb_at, min(work_at, stop), @job.climb.wind_limit)
+    and @is_rest_harmless(work_at, stop, @job.work.wind_limit)
+    and @is_rest_harmless(stop, stop + @job.descent.minutes, @job.descent.wind_limit)
 }
 
-spec fn is_harmless_from(forecast: Forecast, now: Int, start: Int, end: Int, limit: Speed) -> Bool {
-  end <= max(now, start) or forecast.is_harmless(max(now, start), end, limit)
+spec fn Outlook.is_rest_harmless(self, start: Int, end: Int, limit: Speed) -> Bool {
+  end <= max(@now, start) or @forecast.is_harmless(max(@now, start), end, limit)
 }
 
 pub proof fn status_is_borne_out(
@@ -143,52 +193,41 @@ pub proof fn status_is_borne_out(
   require is_true_status(visit, job, forecast, now, margin)
   claim is_borne_out(visit, job, forecast, now)
 
+  outlook = Outlook { job, forecast, climb_at: visit.climb_at, now }
   if visit.status is :under_way {
-    calm_gets_down(
-      job,
-      forecast,
-      visit.climb_at,
-      now,
-      visit.climb_at + job.climb.minutes + job.work.minutes,
-    )
+    calm_gets_down(outlook, outlook.planned_stop())
   } else if visit.status is :recalled(by) {
     // Each minute that the crew has to spare is a time at which it could start down.
-    prove every stop in by..=by + visit.spare_minutes {
-      gets_down(job, forecast, visit.climb_at, now, stop)
-    } by {
-      calm_gets_down(job, forecast, visit.climb_at, now, stop)
+    prove every stop in by..=by + visit.spare_minutes { outlook.gets_down(stop) } by {
+      calm_gets_down(outlook, stop)
     }
   }
 }
 
 // What's left of each stage is calm throughout, and so meets no harmful weather.
-proof fn calm_gets_down(job: Job, forecast: Forecast, climb_at: Int, now: Int, descend_at: Int) {
-  require climb_at < now, can_stay_until(job, forecast, climb_at, now, descend_at)
-  require forecast.stays_calm(
-    max(now, descend_at),
-    descend_at + job.descent.minutes,
-    job.descent.wind_limit,
-  )
-  claim gets_down(job, forecast, climb_at, now, descend_at)
+proof fn calm_gets_down(outlook: Outlook, stop: Int) {
+  require outlook.climb_at < outlook.now, outlook.can_stay_until(stop), outlook.can_descend_at(stop)
+  claim outlook.gets_down(stop)
 
-  work_at = climb_at + job.climb.minutes
-  down_at = descend_at + job.descent.minutes
+  job = outlook.job
+  work_at = outlook.climb_at + job.climb.minutes
 
   // The climb, which a recall may cut short.
-  rest_is_harmless(forecast, now, climb_at, min(work_at, descend_at), job.climb.wind_limit)
+  rest_is_harmless(outlook, outlook.climb_at, min(work_at, stop), job.climb.wind_limit)
 
   // The work, if the crew gets that far.
-  rest_is_harmless(forecast, now, work_at, descend_at, job.work.wind_limit)
+  rest_is_harmless(outlook, work_at, stop, job.work.wind_limit)
 
   // The descent, which takes its full time.
-  rest_is_harmless(forecast, now, descend_at, down_at, job.descent.wind_limit)
+  rest_is_harmless(outlook, stop, stop + job.descent.minutes, job.descent.wind_limit)
 }
 
-proof fn rest_is_harmless(forecast: Forecast, now: Int, start: Int, end: Int, limit: Speed) {
-  require forecast.stays_calm(max(now, start), end, limit)
-  claim is_harmless_from(forecast, now, start, end, limit)
+proof fn rest_is_harmless(outlook: Outlook, start: Int, end: Int, limit: Speed) {
+  require outlook.forecast.stays_calm(max(outlook.now, start), end, limit)
+  claim outlook.is_rest_harmless(start, end, limit)
 
-  if max(now, start) < end { calm_is_harmless(forecast, max(now, start), end, limit) }
+  first = max(outlook.now, start)
+  if first < end { calm_is_harmless(outlook.forecast, first, end, limit) }
 }
 
 // With no margin, a recalled crew is given the last safe time, so any time to spare ends by then.
@@ -208,72 +247,6 @@ pub proof fn spare_time_ends_in_time(
 
   if cautious.status is :recalled(by) {
     last = by + cautious.spare_minutes
-    prove can_stop_throughout(job, forecast, plain.climb_at, now, last, last)
+    prove Outlook { job, forecast, climb_at: plain.climb_at, now }.can_stop_throughout(last, last)
   }
-}
-
-pub fn begun_visit(row: Row, job: Job, forecast: Forecast, now: Int, margin: Minutes) -> Begun {
-  claim result.row() == row and is_true_status(result, job, forecast, now, margin)
-
-  visit = Begun {
-    crew: row.crew,
-    climb_at: row.climb_at,
-    status: :past,
-    landed_at: row.landed_at,
-    was_in_danger: row.was_in_danger,
-  }
-
-  if row.landed_at is not none { return visit }
-  (status, spare_minutes) = status_of(job, forecast, row.climb_at, now, margin)
-  if status is :past and row.was_in_danger { return Begun { ..visit, status: :in_danger } }
-  Begun { ..visit, status, spare_minutes }
-}
-
-internal spec fn Begun.row(self) -> Row {
-  Row { crew: @crew, climb_at: @climb_at, landed_at: @landed_at, was_in_danger: @was_in_danger }
-}
-
-// Returns when the crew landed, or else when it's due down.
-pub fn Begun.down_at(self, job: Job) -> Int { @landed_at else (@climb_at + job.minutes()) }
-
-// Returns the status by the forecast, and the minutes that a recalled crew has to spare. The
-// weather before `now` makes no difference, since the crew has already been through it.
-pub fn status_of(
-  job: Job,
-  forecast: Forecast,
-  climb_at: Int,
-  now: Int,
-  margin: Minutes,
-) -> (Status, Int) {
-  claim fits_forecast(result.0, result.1, job, forecast, climb_at, now, margin)
-
-  down_at = climb_at + job.minutes()
-  descend_at = down_at - job.descent.minutes
-  if down_at <= now { return (:past, 0) }
-  if descend_at < now {
-    closes = forecast.calm_until(now, job.descent.wind_limit)
-    return (if down_at <= closes { :under_way } else { :in_danger }, 0)
-  }
-
-  stops = Times.of([Span { start: now, end: latest_stay(job, forecast, climb_at, now) + 1 }])
-  safe_stops = stops.intersection(job.descent.calm_starts(forecast, 0))
-  if safe_stops.last() == descend_at { return (:under_way, 0) }
-
-  // An earlier descent isn't always safe, so the margin can't simply be taken off the last one.
-  run = safe_stops.longest_run(margin + 1) else return (:in_danger, 0)
-  (:recalled(run.start), run.end - 1 - run.start)
-}
-
-// Returns when the work ends, or the wind stops the climb or the work, whichever is first.
-fn latest_stay(job: Job, forecast: Forecast, climb_at: Int, now: Int) -> Int {
-  claim every stop: Int {
-    (stop <= result)
-      == (stop <= climb_at + job.climb.minutes + job.work.minutes
-        and can_stay_until(job, forecast, climb_at, now, stop))
-  }
-
-  work_at = climb_at + job.climb.minutes
-  climb_closes = forecast.calm_until(now, job.climb.wind_limit)
-  if climb_closes < work_at { return climb_closes }
-  min(forecast.calm_until(max(now, work_at), job.work.wind_limit), work_at + job.work.minutes)
 }

@@ -1,6 +1,17 @@
 import ./jobs { Stage }
 import ./samples { hourly, sample_job }
 
+// The crew hasn't landed, and wasn't in danger.
+fn by_forecast(
+  job: Job,
+  forecast: Forecast,
+  climb_at: Int,
+  now: Int,
+  margin: Minutes,
+) -> (Status, Int) {
+  Outlook { job, forecast, climb_at, now }.status(none, false, margin)
+}
+
 // The job climbs from 30 to 90, works until 210 and is down at 240.
 fn progress_at(now: Int, winds: [Speed?], margin: Minutes) -> (Status, Int) {
   job = Job {
@@ -10,7 +21,7 @@ fn progress_at(now: Int, winds: [Speed?], margin: Minutes) -> (Status, Int) {
     descent: Stage { minutes: 30, wind_limit: 13.0 },
   }
 
-  status_of(job, hourly(winds), 30, now, margin)
+  by_forecast(job, hourly(winds), 30, now, margin)
 }
 
 fn status_at(now: Int, winds: [Speed?]) -> Status { progress_at(now, winds, 0).0 }
@@ -43,7 +54,7 @@ test "a crew is recalled in time for a whole descent, and is in danger a minute 
 test "a crew may work on through wind that it couldn't descend in, to a later window" {
   job = Job { ..sample_job("oil", work: 300), descent: Stage { minutes: 30, wind_limit: 6.0 } }
   forecast = hourly([5.0, 5.0, 8.0, 5.0, 5.0, 20.0, 20.0])
-  expect status_of(job, forecast, 0, each(10, 100), 0) == (:recalled(210), 0)
+  expect by_forecast(job, forecast, 0, each(10, 100), 0) == (:recalled(210), 0)
 }
 
 test "the margin calls a crew down earlier, but not before now" {
@@ -66,22 +77,22 @@ test "the margin never sends a crew down in wind that's too strong for the desce
   // It's safe to start down until 30, and then from 180 to 210.
   job = Job { ..sample_job("oil", work: 300), descent: Stage { minutes: 30, wind_limit: 6.0 } }
   forecast = hourly([5.0, 5.0, 8.0, 5.0, 5.0, 20.0, 20.0])
-  expect status_of(job, forecast, 0, 10, each(30, 31, 179, 180, 500)) == (:recalled(180), 30)
+  expect by_forecast(job, forecast, 0, 10, each(30, 31, 179, 180, 500)) == (:recalled(180), 30)
 
   // Nor is the crew sent down at once, if that wind is blowing now.
-  expect status_of(job, forecast, 0, 100, 500) == (:recalled(180), 30)
+  expect by_forecast(job, forecast, 0, 100, 500) == (:recalled(180), 30)
 }
 
 test "the run that gives the most of the margin is taken, and the latest on a tie" {
   // It's safe to start down from 10 to 90, and then from 240 to 270.
   job = Job { ..sample_job("oil", work: 400), descent: Stage { minutes: 30, wind_limit: 6.0 } }
   forecast = hourly([5.0, 5.0, 5.0, 8.0, 5.0, 5.0, 20.0])
-  expect status_of(job, forecast, 0, 10, 0) == (:recalled(270), 0)
-  expect status_of(job, forecast, 0, 10, 30) == (:recalled(240), 30)
-  expect status_of(job, forecast, 0, 10, 31) == (:recalled(59), 31)
-  expect status_of(job, forecast, 0, 10, 500) == (:recalled(10), 80)
+  expect by_forecast(job, forecast, 0, 10, 0) == (:recalled(270), 0)
+  expect by_forecast(job, forecast, 0, 10, 30) == (:recalled(240), 30)
+  expect by_forecast(job, forecast, 0, 10, 31) == (:recalled(59), 31)
+  expect by_forecast(job, forecast, 0, 10, 500) == (:recalled(10), 80)
 
   // Only the part of a run that's still to come counts.
-  expect status_of(job, forecast, 0, 59, 500) == (:recalled(59), 31)
-  expect status_of(job, forecast, 0, 60, 500) == (:recalled(240), 30)
+  expect by_forecast(job, forecast, 0, 59, 500) == (:recalled(59), 31)
+  expect by_forecast(job, forecast, 0, 60, 500) == (:recalled(240), 30)
 }
