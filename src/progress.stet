@@ -3,9 +3,6 @@ import ./forecast { Forecast, Speed, calm_is_harmless }
 import ./jobs { Job }
 import ./timeline { Minute, Minutes, Span, Times }
 
-// What a request says of a job's promised visit. `crew` is a position in the request's crews.
-pub data Row { crew: Size, climb_at: Int, landed_at: Minute? = none, was_in_danger: Bool = false }
-
 // A promised visit that climbed before now. Until it has landed, it's taken to be running as
 // promised.
 pub data Begun {
@@ -26,19 +23,6 @@ pub type Status =
 
 // Returns when the crew landed, or else when it's due down.
 pub fn Begun.down_at(self, job: Job) -> Int { @landed_at else (@climb_at + job.minutes()) }
-
-internal spec fn Begun.row(self) -> Row {
-  Row { crew: @crew, climb_at: @climb_at, landed_at: @landed_at, was_in_danger: @was_in_danger }
-}
-
-pub fn begun_visit(row: Row, job: Job, forecast: Forecast, now: Int, margin: Minutes) -> Begun {
-  claim result.row() == row and is_true_status(result, job, forecast, now, margin)
-
-  Row { crew, climb_at, landed_at, was_in_danger } = row
-  outlook = Outlook { job, forecast, climb_at, now }
-  (status, spare_minutes) = outlook.status(landed_at, was_in_danger, margin)
-  Begun { crew, climb_at, status, spare_minutes, landed_at, was_in_danger }
-}
 
 // What lies ahead of a crew that has climbed for a job. The weather before `now` makes no
 // difference, since the crew has already been through it.
@@ -230,6 +214,11 @@ proof fn rest_is_harmless(outlook: Outlook, start: Int, end: Int, limit: Speed) 
   if first < end { calm_is_harmless(outlook.forecast, first, end, limit) }
 }
 
+// The two visits' promises said the same about how the crew has fared.
+internal spec fn Begun.has_same_news(self, other: Begun) -> Bool {
+  @landed_at == other.landed_at and @was_in_danger == other.was_in_danger
+}
+
 // With no margin, a recalled crew is given the last safe time, so any time to spare ends by then.
 pub proof fn spare_time_ends_in_time(
   plain: Begun,
@@ -239,7 +228,8 @@ pub proof fn spare_time_ends_in_time(
   now: Int,
   margin: Minutes,
 ) {
-  require cautious.row() == plain.row(), is_true_status(plain, job, forecast, now, 0)
+  require cautious.climb_at == plain.climb_at, cautious.has_same_news(plain)
+  require is_true_status(plain, job, forecast, now, 0)
   require is_true_status(cautious, job, forecast, now, margin)
   claim if plain.status is :recalled(latest) and cautious.status is :recalled(by) {
     by + cautious.spare_minutes <= latest

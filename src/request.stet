@@ -2,7 +2,7 @@
 import ./crews { Crew }
 import ./forecast { Forecast }
 import ./jobs { Job }
-import ./progress { Begun, Row, begun_visit, is_true_status, spare_time_ends_in_time }
+import ./progress { Begun, Outlook, is_true_status, spare_time_ends_in_time }
 import ./site { Site }
 import ./timeline { Minute, Minutes }
 
@@ -129,10 +129,9 @@ pub fn Request.as_of(take self, now: Minute, promises: [Promise]) -> Request fai
       and result.now == now
   }
 
-  // Each job has the promise that names it, or none. Only one that has begun can have been in
-  // danger.
+  // Each job has the promise that names it, or none.
   claim if succeeds {
-    every job in 0..result.jobs.size { (old self).is_promised(now, promises, job, result.row(job)) }
+    every job in 0..result.jobs.size { result.is_promised(promises, job) }
   }
 
   // A crew that's known to be down is never shown as aloft.
@@ -159,20 +158,44 @@ pub fn Request.as_of(take self, now: Minute, promises: [Promise]) -> Request fai
     }
   }
 
-  rows = @rows_by_job(now, promises)
-  begun = List<Begun?>.filled_by(rows.size, job => {
-    row = try rows[job]
-    if row.climb_at >= now { return none }
-    begun_visit(row, @jobs[job], @forecast, now, @recall_margin)
-  })
+  begun = List<Begun?>.filled(@jobs.size, none)
+  promised = List<Booking?>.filled(@jobs.size, none)
+  var request = Request { ..self, now, begun, promised }
+  for done, promise in promises {
+    invariant request.can_promise(now, promises[..done])
+    invariant every job in 0..request.jobs.size { request.is_promised(promises[..done], job) }
 
-  promised = List<Booking?>.filled_by(rows.size, job => {
-    row = try rows[job]
-    if row.climb_at < now { return none }
-    Booking { crew: row.crew, start: row.climb_at }
-  })
+    job = request.jobs.find_where(each => each.name == promise.job)
+      else fail PromiseError.unknown_job(promise.job)
+    crew = request.crews.find_where(each => each.name == promise.crew)
+      else fail PromiseError.unknown_crew(promise.job, promise.crew)
+    if request.begun[job] is not none or request.promised[job] is not none {
+      fail PromiseError.repeated_promise(promise.job)
+    }
 
-  Request { ..self, now, begun, promised }
+    if promise.landed_at is some(landed_at) and not (promise.climb_at < landed_at <= now) {
+      fail PromiseError.impossible_landing(promise.job)
+    }
+
+    if promise.climb_at < now {
+      request.begun[job] = request.begun_visit(promise, job, crew, now)
+    } else {
+      request.promised[job] = Booking { crew, start: promise.climb_at }
+    }
+  }
+
+  request
+}
+
+fn Request.begun_visit(self, promise: Promise, job: Size, crew: Size, now: Int) -> Begun {
+  require job < @jobs.size
+  claim result.crew == crew and is_begun_from(result, promise)
+  claim is_true_status(result, @jobs[job], @forecast, now, @recall_margin)
+
+  Promise { climb_at, landed_at, was_in_danger, .. } = promise
+  outlook = Outlook { job: @jobs[job], forecast: @forecast, climb_at, now }
+  (status, spare_minutes) = outlook.status(landed_at, was_in_danger, @recall_margin)
+  Begun { crew, climb_at, status, spare_minutes, landed_at, was_in_danger }
 }
 
 // Against the same replan with no margin, a begun visit differs only in when a recalled crew starts
@@ -180,7 +203,11 @@ pub fn Request.as_of(take self, now: Minute, promises: [Promise]) -> Request fai
 pub proof fn margin_moves_only_recalls(plain: Request, cautious: Request, job: Size) {
   require plain.recall_margin == 0, job < plain.jobs.size
   require identical(cautious.forecast, plain.forecast), identical(cautious.jobs, plain.jobs)
-  require cautious.now == plain.now, cautious.row(job) == plain.row(job)
+  require cautious.now == plain.now, cautious.promise_for(job) == plain.promise_for(job)
+  require if plain.begun[job] is some(before) and cautious.begun[job] is some(after) {
+    after.has_same_news(before)
+  }
+
   claim if plain.begun[job] is some(before) and before.status is :recalled(latest) {
     cautious.begun[job] is some(after)
       and (after.crew, after.climb_at) == (before.crew, before.climb_at)
@@ -207,11 +234,10 @@ pub proof fn margin_moves_only_recalls(plain: Request, cautious: Request, job: S
 }
 
 // The job's promise, whether or not it has begun.
-internal spec fn Request.row(self, job: Int) -> Row? {
+internal spec fn Request.promise_for(self, job: Int) -> Booking? {
   if not (0 <= job < @jobs.size) { return none }
-  if @begun[job] is some(visit) { return visit.row() }
-  promise = try @promised[job]
-  Row { crew: promise.crew, climb_at: promise.start }
+  visit = @begun[job] else return @promised[job]
+  Booking { crew: visit.crew, start: visit.climb_at }
 }
 
 spec fn Request.can_promise(self, now: Int, promises: [Promise]) -> Bool {
@@ -226,45 +252,23 @@ spec fn Request.can_promise(self, now: Int, promises: [Promise]) -> Bool {
   }
 }
 
-spec fn Request.is_promised(self, now: Int, promises: [Promise], job: Int, found: Row?) -> Bool {
+spec fn Request.is_promised(self, promises: [Promise], job: Int) -> Bool {
   if not (0 <= job < @jobs.size) { return false }
-  row = found else return every promise in promises { promise.job != @jobs[job].name }
-  row.crew < @crews.size and any promise in promises {
+  found = @promise_for(job) else return every promise in promises { promise.job != @jobs[job].name }
+  found.crew < @crews.size and any promise in promises {
     promise.job == @jobs[job].name
-      and promise.crew == @crews[row.crew].name
-      and promise.climb_at == row.climb_at
-      and promise.landed_at == row.landed_at
-      and (now <= row.climb_at or promise.was_in_danger == row.was_in_danger)
+      and promise.crew == @crews[found.crew].name
+      and promise.climb_at == found.start
+      and if @begun[job] is some(visit) {
+        is_begun_from(visit, promise)
+      } else {
+        promise.landed_at is none
+      }
   }
 }
 
-fn Request.rows_by_job(self, now: Int, promises: [Promise]) -> List<Row?> fails PromiseError {
-  claim succeeds == @can_promise(now, promises)
-  claim if succeeds {
-    result.size == @jobs.size
-      and every job in 0..result.size { @is_promised(now, promises, job, result[job]) }
-  }
-
-  var rows = List<Row?>.filled(@jobs.size, none)
-  for done, promise in promises {
-    invariant every job in 0..rows.size { @is_promised(now, promises[..done], job, rows[job]) }
-
-    job = @jobs.find_where(each => each.name == promise.job)
-      else fail PromiseError.unknown_job(promise.job)
-    crew = @crews.find_where(each => each.name == promise.crew)
-      else fail PromiseError.unknown_crew(promise.job, promise.crew)
-    if rows[job] is not none { fail PromiseError.repeated_promise(promise.job) }
-    if promise.landed_at is some(landed_at) and not (promise.climb_at < landed_at <= now) {
-      fail PromiseError.impossible_landing(promise.job)
-    }
-
-    rows[job] = Row {
-      crew,
-      climb_at: promise.climb_at,
-      landed_at: promise.landed_at,
-      was_in_danger: promise.was_in_danger,
-    }
-  }
-
-  rows
+spec fn is_begun_from(visit: Begun, promise: Promise) -> Bool {
+  visit.climb_at == promise.climb_at
+    and visit.landed_at == promise.landed_at
+    and visit.was_in_danger == promise.was_in_danger
 }

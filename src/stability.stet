@@ -1,7 +1,6 @@
 // Proves that a plan which is fed back, with nothing else changed, keeps every visit. None of this
 // runs.
 import ./planner { bookings_of, plan }
-import ./progress { Row }
 import ./request { Booking, Request }
 import ./rules { can_be_kept, honors_promise, is_served_fairly, is_sound }
 
@@ -34,14 +33,17 @@ pub spec fn is_fed_back(first: Request, planned: [Booking?], later: Request) -> 
     and identical(later.crews, first.crews)
     and identical(later.jobs, first.jobs)
     and planned.size == later.jobs.size
-    and every job in 0..planned.size { is_pasted(planned[job], later.row(job)) }
+    and every job in 0..planned.size { is_pasted(planned[job], later, job) }
 }
 
-// The row has the booking's crew and time, and says nothing else.
-spec fn is_pasted(planned: Booking?, pasted: Row?) -> Bool {
-  row = pasted else return planned is none
-  planned == Booking { crew: row.crew, start: row.climb_at }
-    and row == Row { crew: row.crew, climb_at: row.climb_at }
+// The job's promise has the booking's crew and time, and says nothing else.
+spec fn is_pasted(planned: Booking?, later: Request, job: Int) -> Bool {
+  later.promise_for(job) == planned
+    and if later.begun.get(job) is some(some(visit)) {
+      visit.landed_at is none and not visit.was_in_danger
+    } else {
+      true
+    }
 }
 
 pub spec fn is_left_to_finish(request: Request, job: Int) -> Bool {
