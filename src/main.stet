@@ -3,6 +3,7 @@ import cli
 import io
 import system
 import ./input { read_request }
+import ./layout { as_text }
 import ./planner { plan }
 import ./report { Report }
 
@@ -26,7 +27,7 @@ fn main() -> u8 {
   }
 
   report = Report(request, plan(request))
-  io.write_stdout(if options.json { report.as_json() } else { report.as_text() }) catch e {
+  io.write_stdout(if options.json { report.as_json() } else { as_text(report) }) catch e {
     return io.report(3, "windplan: the output is incomplete: {e}")
   }
 

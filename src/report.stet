@@ -1,17 +1,13 @@
-// Writes a plan for people, or as JSON for programs.
+// Turns a plan into the rows that the command prints, as JSON or as text.
 import json { Json }
-import printf
-import time
-import unicode
-import ./forecast { Hazard }
+import ./explanations { explanation }
 import ./jobs { Job }
 import ./planner { Outcome, changes }
 import ./progress { Begun, Status }
 import ./promises { Breach, Change }
-import ./reasons { NearMiss, Reason }
-import ./request { Booking, Request }
-import ./stamps { Stamp }
-import ./timeline { Minute }
+import ./reasons { Reason }
+import ./request { Request }
+import ./stamps { Stamp, stamp }
 
 // Visits are in order of crew and then time, and jobs that were left out in order of priority. The
 // last two lists are in the order of the jobs, and are only there if the request has a `now`.
@@ -193,12 +189,6 @@ fn row_of(request: Request, change: Change) -> ChangeRow {
   }
 }
 
-fn stamp(minute: Int) -> Stamp {
-  Stamp {
-    minute: Minute.of(minute) else panic("a plan's times are promised, or inside its forecast"),
-  }
-}
-
 table code_of(reason: Reason) -> Str {
   :no_qualified_crew     => "no_qualified_crew"
   :no_window_for_work    => "no_window_for_work"
@@ -221,155 +211,4 @@ table breach_code(breach: Breach) -> BreachCode {
   :clash(_) => :clash
 }
 
-fn explanation(request: Request, job: Job, reason: Reason) -> Text {
-  // What's said here needn't be true of earlier climbs.
-  from_now = if request.now is some(now) { " from {date_and_time(stamp(now))} on" } else { "" }
-  for_climbs = if request.now is none { "" } else { " for a climb{from_now}" }
-  match reason {
-    :no_qualified_crew if request.crews.is_empty() => "There are no crews."
-    :no_qualified_crew => "No one crew has every skill that it needs: {job.skills.join(", ")}."
-    :no_window_for_work =>
-      "The work needs {job.work.minutes} min of wind under {job.work.wind_limit}, "
-        + "and the forecast has no window that long{for_climbs}."
-    :no_window_for_climb =>
-      "The work would fit{for_climbs}, but never right after the {job.climb.minutes} min of wind "
-        + "under {job.climb.wind_limit} that the climb needs."
-    :no_time_to_descend(miss) =>
-      "{describe_near_miss(job, miss)} No other start{from_now} is safe either."
-    :no_crew_on_shift(start) if request.now is some(now) =>
-      "For a climb{from_now}, the weather first allows it at {date_and_time(stamp(start))}, but "
-        + "no qualified crew that sets out no sooner than {date_and_time(stamp(now))} "
-        + "has a shift that covers a window and the trips out and back."
-    :no_crew_on_shift(start) =>
-      "The weather first allows it at {date_and_time(stamp(start))}, but no qualified crew "
-        + "has a shift that covers a window and the trips out and back."
-    :crowded_out(opening, rivals) => describe_crowding(request, from_now, opening, rivals)
-  }
-}
-
-fn describe_near_miss(job: Job, miss: NearMiss) -> Text {
-  start = stamp(miss.start)
-  finished = miss.start + job.climb.minutes + job.work.minutes
-  "A crew that climbed at {date_and_time(start)} would finish at {time_after(start, stamp(finished))}, "
-    + "with {miss.closes - finished} of the {job.descent.minutes} min that it needs to get down, "
-    + "because {describe_hazard(miss.hazard, start)}."
-}
-
-fn describe_hazard(hazard: Hazard, start: Stamp) -> Text {
-  match hazard {
-    :wind(speed, at) => "of wind of {speed} at {time_after(start, stamp(at))}"
-    :gap => "of a gap in the forecast"
-    :outside_forecast => "the forecast ends"
-  }
-}
-
-fn describe_crowding(request: Request, from_now: Str, opening: Booking, rivals: [Size]) -> Text {
-  names = rivals.map(rival => request.jobs[rival].name).join(", ")
-  or_begun = if request.now is none { "" } else { "has begun or " }
-  "Every opening{from_now} clashes with work that {or_begun}is at least as urgent. The first, with "
-    + "{request.crews[opening.crew].name} at {date_and_time(stamp(opening.start))}, clashes with: {names}."
-}
-
 pub fn Report.as_json(self) -> Text { json.pretty(json.encode(self)) + "\n" }
-
-// The crews that have to be called come first, where nobody can miss them.
-pub fn Report.as_text(self) -> Text {
-  parts = [
-    list_of("IN DANGER", @begun_lines([:in_danger])),
-    list_of("Recalled", @begun_lines([:recalled])),
-    @summary(),
-    @booked_table(),
-    list_of("Begun", @begun_lines([:under_way, :past])),
-    list_of("Broken promises", (@changes else []).map(row => @describe_change(row))),
-    list_of(
-      "Left out",
-      @left_out.map(row => "{row.job} (priority {row.priority}): {row.explanation}"),
-    ),
-  ]
-  parts.filter(part => not part.is_empty()).join("\n")
-}
-
-// Returns nothing if there are no lines.
-fn list_of(title: Str, lines: [Text]) -> Text {
-  if lines.is_empty() { return "" }
-  "{title}:\n" + lines.map(line => "- {printf.replace_control_chars(line)}\n").join("")
-}
-
-fn Report.summary(self) -> Text {
-  total = @booked.size + @left_out.size
-  not_begun = if @now is some(now) { " not begun before {date_and_time(now)}" } else { "" }
-  "Booked {@booked.size} of {total.with_noun("job", "jobs")}{not_begun}. Times are in UTC.\n"
-}
-
-fn Report.booked_table(self) -> Text {
-  if @booked.is_empty() { return "" }
-  header: List<Text> = [
-    "Crew", "Job", "Turbine", "Climb", "Work", "Descend", "Down", "Window closes",
-  ]
-  unicode.format_table([header] + @booked.map(cells_of), [])
-}
-
-fn Report.begun_lines(self, statuses: [StatusCode]) -> List<Text> {
-  (@begun else []).filter(row => statuses.has(row.status)).map(describe_begun)
-}
-
-fn describe_begun(row: BegunRow) -> Text {
-  news: Text = match row.status {
-    :in_danger if row.is_due_down => "It was in danger, and isn't known to be down."
-    :in_danger => "The forecast shows no safe way down."
-    :recalled => {
-      // An earlier descent may not be safe, so this doesn't say "by".
-      start = row.descend_by else panic("a recalled crew has a time to start down")
-      spare = if row.spare_minutes == 0 {
-        "the last safe time"
-      } else {
-        "with {row.spare_minutes} min to spare"
-      }
-
-      "Start down at {date_and_time(start)} UTC, {spare}."
-    }
-    :under_way => "Under way, and the rest of it is safe."
-    :past => "Past, and taken to be down."
-  }
-
-  "{row.crew} at {row.turbine} ({row.job}, climbed {date_and_time(row.climb_at)}): {news}"
-}
-
-fn Report.describe_change(self, row: ChangeRow) -> Text {
-  why: Text = match row.why {
-    :weather => "The weather no longer allows it."
-    :crew => "The crew lacks a skill, or a shift that holds it and both trips."
-    :clash => "It clashes with: {row.clashes_with.join(", ")}."
-  }
-
-  fate: Text = if @booked.first_where(visit => visit.job == row.job) is some(visit) {
-    "Moved to {visit.crew} at {date_and_time(visit.climb_at)}."
-  } else {
-    "Now left out."
-  }
-
-  "{row.job} ({row.crew} at {date_and_time(row.climb_at)}): {why} {fate}"
-}
-
-fn cells_of(row: Booked) -> List<Text> {
-  first: List<Text> = [row.crew, row.job, row.turbine, date_and_time(row.climb_at)]
-  first + [row.work_at, row.descend_at, row.down_at, row.window_closes].map(
-    at => time_after(row.climb_at, at)
-  )
-}
-
-fn date_and_time(at: Stamp) -> Text { "{time.date(at.moment())} {clock_time(at)}" }
-
-// Leaves out the date if it's the same as the start's.
-fn time_after(start: Stamp, at: Stamp) -> Text {
-  if time.date(at.moment()) == time.date(start.moment()) {
-    clock_time(at)
-  } else {
-    date_and_time(at)
-  }
-}
-
-fn clock_time(at: Stamp) -> Text {
-  clock = time.time_of_day(at.moment())
-  "{clock.hour.zero_pad(2)}:{clock.minute.zero_pad(2)}"
-}

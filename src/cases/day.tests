@@ -2,6 +2,7 @@
 // to the plan that's printed. In all the JSON here, ' stands for a double quote.
 import json
 import /src/input { read_request }
+import /src/layout { as_text }
 import /src/planner { plan }
 import /src/report { Report }
 
@@ -27,7 +28,7 @@ pub const remote_t1 = Day {
   routes: [route("T1", "Depot", 60), route("T1", "T2", 60)],
 }
 
-pub fn Day.text_plan(self) -> Text { @report().as_text() }
+pub fn Day.text_plan(self) -> Text { as_text(@report()) }
 
 pub fn Day.json_plan(self) -> Text { json.parse(@report().as_json()).json().replace("\"", "'") }
 
