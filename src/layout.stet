@@ -12,7 +12,10 @@ pub fn as_text(report: Report) -> Text {
     summary(report),
     booked_table(report),
     list_of("Begun", begun_lines(report, [:under_way, :past])),
-    list_of("Broken promises", (report.changes else []).map(row => describe_change(report, row))),
+    list_of(
+      "Broken promises",
+      (report.replan?.changes else []).map(row => describe_change(report, row)),
+    ),
     list_of(
       "Left out",
       report.left_out.map(row => "{row.job} (priority {row.priority}): {row.explanation}"),
@@ -29,7 +32,12 @@ fn list_of(title: Str, lines: [Text]) -> Text {
 
 fn summary(report: Report) -> Text {
   total = report.booked.size + report.left_out.size
-  not_begun = if report.now is some(now) { " not begun before {date_and_time(now)}" } else { "" }
+  not_begun = if report.replan?.now is some(now) {
+    " not begun before {date_and_time(now)}"
+  } else {
+    ""
+  }
+
   "Booked {report.booked.size} of {total.with_noun("job", "jobs")}{not_begun}. Times are in UTC.\n"
 }
 
@@ -42,13 +50,15 @@ fn booked_table(report: Report) -> Text {
 }
 
 fn begun_lines(report: Report, statuses: [StatusCode]) -> List<Text> {
-  (report.begun else []).filter(row => statuses.has(row.status)).map(describe_begun)
+  (report.replan?.begun else []).filter(row => statuses.has(row.status)).map(describe_begun)
 }
 
 fn describe_begun(row: BegunRow) -> Text {
   news: Text = match row.status {
-    :in_danger if row.is_due_down => "It was in danger, and isn't known to be down."
-    :in_danger => "The forecast shows no safe way down."
+    :in_danger => match row.danger else panic("a crew is in danger for a reason") {
+      :no_way_down => "The forecast shows no safe way down."
+      :not_known_down => "It was in danger, and isn't known to be down."
+    }
     :recalled => {
       // An earlier descent may not be safe, so this doesn't say "by".
       start = row.descend_by else panic("a recalled crew has a time to start down")

@@ -9,17 +9,11 @@ import ./reasons { Reason }
 import ./request { Request }
 import ./stamps { Stamp, stamp }
 
-// Visits are in order of crew and then time, and jobs that were left out in order of priority. The
-// last two lists are in the order of the jobs, and are only there if the request has a `now`.
-pub data Report {
-  booked: List<Booked>,
-  left_out: List<LeftOut>,
-  begun: List<BegunRow>?,
-  changes: List<ChangeRow>?,
-  now: Stamp? = none,
-}
+// Visits are in order of crew and then time, and jobs that were left out in order of priority.
+pub data Report { booked: List<Booked>, left_out: List<LeftOut>, replan: Replan? }
 
-pub Report is Json { skip now }
+// What a report adds if its request has a `now`. Both lists are in the order of the jobs.
+pub data Replan { now: Stamp, begun: List<BegunRow>, changes: List<ChangeRow> }
 
 pub data Booked {
   crew: Text,
@@ -43,16 +37,22 @@ pub data BegunRow {
   descend_by: Stamp?,
   landed_at: Stamp?,
   spare_minutes: Int = 0,
-  is_due_down: Bool = false,
+  danger: Danger? = none,
 }
 
+// The last two fields are only for the text.
 pub BegunRow is Json {
   writes_null = true
   skip spare_minutes
-  skip is_due_down
+  skip danger
 }
 
 pub type StatusCode = past | under_way | recalled | in_danger
+
+// Why a crew is in danger.
+pub type Danger =
+  | no_way_down     // It isn't due down yet, and the forecast has no safe descent.
+  | not_known_down  // It's due down, but it was in danger and has no landing.
 
 pub data ChangeRow {
   crew: Text,
@@ -67,18 +67,23 @@ pub type BreachCode = weather | crew | clash
 // `outcomes` has to be the plan for this request.
 pub fn Report.new(request: Request, outcomes: [Outcome]) -> Report {
   require outcomes.size == request.jobs.size
-  claim result.booked.size + result.left_out.size + (result.begun?.size else 0) == outcomes.size
+  proved require every outcome in outcomes {
+    if outcome is :begun(_) { request.now is not none }
+  }
+
+  claim result.booked.size + result.left_out.size + (result.replan?.begun.size else 0)
+    == outcomes.size
   claim every index in 0..outcomes.size {
     result.shows(request, request.jobs[index], outcomes[index])
   }
 
   claim if request.now is not none and changes(request, outcomes) returns listed {
-    result.changes is some(rows)
-      and rows.size == listed.size
-      and every i in 0..rows.size { rows[i].shows(request, listed[i]) }
+    result.replan is some(replan)
+      and replan.changes.size == listed.size
+      and every i in 0..listed.size { replan.changes[i].shows(request, listed[i]) }
   }
 
-  var report = Report { booked: [], left_out: [], begun: none, changes: none }
+  var report = Report { booked: [], left_out: [], replan: none }
   var begun = List<BegunRow>()
   for index, job in request.jobs {
     invariant every done in 0..index {
@@ -115,15 +120,14 @@ pub fn Report.new(request: Request, outcomes: [Outcome]) -> Report {
         descend_by: if visit.status is :recalled(by) { stamp(by) } else { none },
         landed_at: visit.landed_at.map(minute => Stamp { minute }),
         spare_minutes: visit.spare_minutes,
-        is_due_down: request.now is some(now) and visit.down_at(job) <= now,
+        danger: danger_of(request, job, visit),
       })
     }
   }
 
-  if request.now is not none or not begun.is_empty() {
-    report.now = request.now.map(now => stamp(now))
-    report.begun = begun
-    report.changes = changes(request, outcomes).map(change => row_of(request, change))
+  if request.now is some(now) {
+    broken = changes(request, outcomes).map(change => row_of(request, change))
+    report.replan = Replan { now: stamp(now), begun, changes: broken }
   }
 
   report.booked.sort_by(row => (row.crew[..], row.climb_at.minute))
@@ -146,7 +150,8 @@ pub spec fn Report.shows(self, request: Request, job: Job, outcome: Outcome) -> 
     :left_out(reason) => any row in @left_out {
       row.job == job.name and row.priority == job.priority and row.reason == code_of(reason)
     }
-    :begun(visit) => @begun is some(rows) and any row in rows { row.shows(request, job, visit) }
+    :begun(visit) => @replan is some(replan)
+      and any row in replan.begun { row.shows(request, job, visit) }
   }
 }
 
@@ -171,6 +176,11 @@ spec fn ChangeRow.shows(self, request: Request, change: Change) -> Bool {
     } else {
       @clashes_with.is_empty()
     }
+}
+
+fn danger_of(request: Request, job: Job, visit: Begun) -> Danger? {
+  if visit.status is not :in_danger { return none }
+  if visit.down_at(job) <= (try request.now) { :not_known_down } else { :no_way_down }
 }
 
 fn row_of(request: Request, change: Change) -> ChangeRow {
@@ -211,4 +221,20 @@ table breach_code(breach: Breach) -> BreachCode {
   :clash(_) => :clash
 }
 
-pub fn Report.as_json(self) -> Text { json.pretty(json.encode(self)) + "\n" }
+// In the JSON, a replan's two lists follow the others. A list that's none is left out.
+data ReportJson is Json {
+  booked: [Booked],
+  left_out: [LeftOut],
+  begun: [BegunRow]? = none,
+  changes: [ChangeRow]? = none,
+}
+
+pub fn Report.as_json(self) -> Text {
+  var lists = ReportJson { booked: @booked, left_out: @left_out }
+  if @replan is some(replan) {
+    lists.begun = replan.begun[..]
+    lists.changes = replan.changes[..]
+  }
+
+  json.pretty(json.encode(lists)) + "\n"
+}
