@@ -1,7 +1,8 @@
 // Lays a report out as text, for people.
 import printf
 import unicode
-import ./report { BegunRow, Booked, ChangeRow, Report, StatusCode }
+import ./report { Report }
+import ./rows { BegunRow, Booked, ChangeRow, StatusCode }
 import ./stamps { date_and_time, time_after }
 
 // The crews that have to be called come first, where nobody can miss them.
