@@ -1,15 +1,15 @@
 // Books jobs one at a time, the most urgent first, each as early as it can go. Within a priority,
 // the promises that can be kept come first.
-import ./clashes { clashing_starts, held_starts }
+import ./clashes { blocked_starts }
 import ./crews { Departure }
 import ./jobs { Priority }
 import ./promises { keep_promises }
 import ./request { Booking, Request }
 import ./rules {
-  agree_through, clash, honors_promise, is_fair_through, is_free, is_held_by, is_kept,
-  is_kept_before, is_obstacle, is_opening, is_sound, spares_promises,
+  agree_through, clash, honors_promise, is_blocked, is_fair_through, is_free, is_kept,
+  is_kept_before, is_opening, is_sound, spares_promises,
 }
-import ./timeline { Minute, Span, Times, covers }
+import ./timeline { Times }
 import ./whereabouts { are_departures, departures }
 
 // When each crew could start each job, if there were no other jobs.
@@ -275,62 +275,4 @@ fn Openings.earliest_booking(self, bookings: [Booking?], job: Size, crew_costs: 
   }
 
   best
-}
-
-spec fn is_blocked(request: Request, bookings: [Booking?], job: Int, booking: Booking) -> Bool {
-  any rival in 0..bookings.size { is_obstacle(request, bookings, job, booking, rival) }
-}
-
-// Returns, for each crew, the starts at which it can't do the job because of the begun visits and
-// the bookings so far.
-fn blocked_starts(request: Request, bookings: [Booking?], job: Size) -> List<List<Span>> {
-  require job < bookings.size, bookings.size == request.jobs.size
-  claim result.size == request.crews.size
-  claim every crew in 0..result.size {
-    every start: Minute {
-      covers(result[crew], start) == is_blocked(request, bookings, job, Booking { crew, start })
-    }
-  }
-
-  var blocked = List.filled(request.crews.size, List<Span>())
-  for rival, booking in bookings {
-    invariant blocked.size == request.crews.size and every crew in 0..blocked.size {
-      every start: Minute {
-        covers(blocked[crew], start) == any done in 0..rival {
-          bookings[done] is some(theirs)
-            and clash(request, job, Booking { crew, start }, done, theirs)
-        }
-      }
-    }
-
-    theirs = booking else continue
-    span = clashing_starts(request, job, rival, theirs.start)
-    if request.jobs[rival].turbine == request.jobs[job].turbine {
-      for edit spans in blocked { spans.push(span) }
-    } else {
-      blocked[theirs.crew].push(span)
-    }
-  }
-
-  if request.now is none { return blocked }
-  spec booked = blocked
-  for rival, row in request.begun {
-    invariant blocked.size == request.crews.size and every crew in 0..blocked.size {
-      every start: Minute {
-        covers(blocked[crew], start)
-          == (covers(booked[crew], start)
-            or any done in 0..rival { is_held_by(request, job, Booking { crew, start }, done) })
-      }
-    }
-
-    visit = row else continue
-    span = held_starts(request, job, rival, visit)
-    if request.jobs[rival].turbine == request.jobs[job].turbine {
-      for edit spans in blocked { spans.push(span) }
-    } else {
-      blocked[visit.crew].push(span)
-    }
-  }
-
-  blocked
 }

@@ -163,6 +163,10 @@ pub spec fn is_obstacle(
     or (bookings.get(rival) is some(some(theirs)) and clash(request, job, booking, rival, theirs))
 }
 
+pub spec fn is_blocked(request: Request, bookings: [Booking?], job: Int, booking: Booking) -> Bool {
+  any rival in 0..bookings.size { is_obstacle(request, bookings, job, booking, rival) }
+}
+
 pub spec fn is_kept(request: Request, bookings: [Booking?], job: Int) -> Bool {
   0 <= job < min(request.jobs.size, bookings.size)
     and request.promised[job] is not none
