@@ -27,18 +27,26 @@ spec fn are_openings(request: Request, job: Int, by_crew: [Times]) -> Bool {
 pub fn Openings.new(request: Request) -> Openings {
   claim identical(result.request, request)
 
-  origins = List<List<Departure>>.filled_by(
-    request.crews.size,
-    crew => if request.now is some(now) { departures(request, now, crew) } else { [] },
+  crew_departures = request.now.map(
+    now => List.filled_by(request.crews.size, crew => departures(request, now, crew))
   )
-  starts = List.filled_by(request.jobs.size, job => openings_of(request, origins, job))
+  starts = List.filled_by(request.jobs.size, job => openings_of(request, crew_departures, job))
   Openings { request, starts }
 }
 
-fn openings_of(request: Request, origins: [List<Departure>], index: Size) -> List<Times> {
+// Only a replan has departures.
+fn openings_of(
+  request: Request,
+  crew_departures: List<List<Departure>>?,
+  index: Size,
+) -> List<Times> {
   require index < request.jobs.size
-  proved require origins.size == request.crews.size and every crew in 0..origins.size {
-    if request.now is some(now) { are_departures(request, now, crew, origins[crew]) }
+  proved require if request.now is some(now) {
+    crew_departures is some(by_crew)
+      and by_crew.size == request.crews.size
+      and every crew in 0..by_crew.size { are_departures(request, now, crew, by_crew[crew]) }
+  } else {
+    crew_departures is none
   }
 
   claim are_openings(request, index, result)
@@ -46,13 +54,10 @@ fn openings_of(request: Request, origins: [List<Departure>], index: Size) -> Lis
   if request.begun[index] is not none { return request.crews.map(_ => Times.of([])) }
   job = request.jobs[index]
   safe = job.safe_starts(request.forecast)
-  now = request.now else return request.crews.map(
-    crew => safe.intersection(crew.possible_starts(request.site, job))
-  )
-  List.filled_by(
-    request.crews.size,
-    crew => safe.intersection(request.crews[crew].starts_from(origins[crew], request.site, job)),
-  )
+  List.filled_by(request.crews.size, crew => {
+    from: [Departure]? = if crew_departures is some(by_crew) { by_crew[crew][..] } else { none }
+    safe.intersection(request.crews[crew].starts_from(from, request.site, job))
+  })
 }
 
 // Settles the choices that priority and start times leave open. Whatever it holds, a schedule keeps

@@ -28,10 +28,39 @@ pub spec fn Crew.has_time(self, shift: Shift, site: Site, job: Job, start: Int) 
 pub fn Crew.possible_starts(self, site: Site, job: Job) -> Times {
   claim every start: Int { result.has(start) == @can_start(site, job, start) }
 
+  @starts_from(none, site, job)
+}
+
+// Where a crew sets out from, and the soonest that it can.
+pub data Departure { place: Text, at: Int }
+
+// Returns the possible starts. In a replan each shift has a departure, and the crew also needs time
+// to come from there.
+internal fn Crew.starts_from(self, departures: [Departure]?, site: Site, job: Job) -> Times {
+  require (departures?.size else @shifts.size) == @shifts.size
+  claim every start: Int {
+    result.has(start)
+      == (@is_qualified(job) and any i in 0..@shifts.size {
+        @has_time(@shifts[i], site, job, start)
+          and if departures is some(from) {
+            from[i].at + site.travel(from[i].place, job.turbine) <= start
+          } else {
+            true
+          }
+      })
+  }
+
   if not @is_qualified(job) { return Times.of([]) }
   before = site.travel(@base, job.turbine)
   after = job.minutes() + site.travel(job.turbine, @base)
-  Times.of(@shifts.map(shift => Span { start: shift.start + before, end: shift.end - after + 1 }))
+  Times.of(List.filled_by(@shifts.size, i => {
+    var start = @shifts[i].start + before
+    if departures is some(from) {
+      start = max(start, from[i].at + site.travel(from[i].place, job.turbine))
+    }
+
+    Span { start, end: @shifts[i].end - after + 1 }
+  }))
 }
 
 // A duty is a shift along with all that overlap it, directly or by way of others. So the crew is in
@@ -67,30 +96,4 @@ fn Crew.duty_of(self, shift: Shift, mid_shift: Times) -> Span {
     start: if mid_shift.span_at(shift.start) is some(run) { run.start - 1 } else { shift.start },
     end: mid_shift.span_at(shift.end)?.end else shift.end,
   }
-}
-
-// Where a crew sets out from, and the soonest that it can.
-pub data Departure { place: Text, at: Int }
-
-// Like `possible_starts`, for a crew that also has to come from each shift's departure.
-internal fn Crew.starts_from(self, departures: [Departure], site: Site, job: Job) -> Times {
-  require departures.size == @shifts.size
-  claim every start: Int {
-    result.has(start)
-      == (@is_qualified(job) and any i in 0..@shifts.size {
-        @has_time(@shifts[i], site, job, start)
-          and departures[i].at + site.travel(departures[i].place, job.turbine) <= start
-      })
-  }
-
-  if not @is_qualified(job) { return Times.of([]) }
-  before = site.travel(@base, job.turbine)
-  after = job.minutes() + site.travel(job.turbine, @base)
-  Times.of(List.filled_by(@shifts.size, i => Span {
-    start: max(
-      @shifts[i].start + before,
-      departures[i].at + site.travel(departures[i].place, job.turbine),
-    ),
-    end: @shifts[i].end - after + 1,
-  }))
 }
