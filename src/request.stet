@@ -56,7 +56,9 @@ pub type RequestError =
   | unknown_turbine(job: Text, turbine: Text)
 
 // A crew that's listed twice is refused, since it could then be sent to two places at once. In a
-// replan, a recalled crew is called down up to `recall_margin` before the last safe time.
+// replan, a recalled crew gets up to `recall_margin` to spare, from one unbroken run of safe times
+// to start down. If that's an earlier run, it may go more than the margin before the last safe
+// time.
 pub fn Request.new(
   take forecast: Forecast,
   take site: Site,

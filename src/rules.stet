@@ -86,22 +86,23 @@ pub spec fn climb_on_shift(request: Request, crew: Int, job: Int) -> Int? {
 
 // The place is the turbine of the crew's last begun visit in this duty, or else its base.
 pub spec fn was_last_at(request: Request, crew: Int, duty: Span, place: Text) -> Bool {
-  if (every job in 0..request.jobs.size { rank_in(request, crew, duty, job) is none }) {
+  if (every job in 0..request.jobs.size { climb_and_down_in(request, crew, duty, job) is none }) {
     return request.crews.get(crew)?.base == place
   }
 
   any last in 0..request.jobs.size {
     place == request.jobs[last].turbine
-      and rank_in(request, crew, duty, last) is some(latest)
+      and climb_and_down_in(request, crew, duty, last) is some(latest)
       and every job in 0..request.jobs.size {
-        if rank_in(request, crew, duty, job) is some(rank) { (rank, job) <= (latest, last) }
+        if climb_and_down_in(request, crew, duty, job) is some(times) {
+          (times, job) <= (latest, last)
+        }
       }
   }
 }
 
-// When the crew climbed for the job and when it's down, if it has begun the job in this shift's
-// duty.
-pub spec fn rank_in(request: Request, crew: Int, duty: Span, job: Int) -> (Int, Int)? {
+// When the crew climbed for the job and when it's down, if it began the job during this duty.
+pub spec fn climb_and_down_in(request: Request, crew: Int, duty: Span, job: Int) -> (Int, Int)? {
   if not (0 <= job < request.jobs.size) { return none }
   visit = try request.begun[job]
   if visit.crew != crew or not (duty.start <= visit.climb_at < duty.end) { return none }

@@ -2,7 +2,9 @@
 import ./clashes { is_crew_held }
 import ./crews { Departure }
 import ./request { Request }
-import ./rules { climb_on_shift, is_next_promise, rank_in, sets_out, sets_out_in, was_last_at }
+import ./rules {
+  climb_on_shift, is_next_promise, climb_and_down_in, sets_out, sets_out_in, was_last_at,
+}
 import ./timeline { Span }
 
 // Returns a departure for each of the crew's shifts.
@@ -83,19 +85,22 @@ fn last_place(request: Request, crew: Size, duty: Span) -> Text {
 
   var last: Size? = none, latest = (0, 0)
   for job, row in request.begun {
-    invariant if last is some(held) { held < job and rank_in(request, crew, duty, held) == latest }
+    invariant if last is some(held) {
+      held < job and climb_and_down_in(request, crew, duty, held) == latest
+    }
+
     invariant every done in 0..job {
-      if rank_in(request, crew, duty, done) is some(rank) {
-        last is some(held) and (rank, done) <= (latest, held)
+      if climb_and_down_in(request, crew, duty, done) is some(times) {
+        last is some(held) and (times, done) <= (latest, held)
       }
     }
 
     visit = row else continue
     if visit.crew != crew or not (duty.start <= visit.climb_at < duty.end) { continue }
-    rank = (Int(visit.climb_at), visit.down_at(request.jobs[job]))
-    if last is none or latest <= rank {
+    times = (Int(visit.climb_at), visit.down_at(request.jobs[job]))
+    if last is none or latest <= times {
       last = job
-      latest = rank
+      latest = times
     }
   }
 
