@@ -27,8 +27,10 @@
 - Readings and shifts may come in any order.
 - A reading with no `wind` field counts as one whose wind isn't known.
 - Names have to match exactly, including case and spaces. So "Alpha" and "Alpha " are two crews.
-- A request is refused if it has an unknown or repeated field, a negative wind, or a stage that
-  takes less than a minute.
+- A request is refused if it has an unknown or repeated field, a negative wind, a stage that takes
+  less than a minute, or a shift that doesn't end after it starts.
+- It's also refused for two readings for one time, two crews or two jobs with one name, an unknown
+  place, job or crew, a route from a place to itself, or two times for one route.
 - A time with seconds is refused. But 23:59:60 UTC on June 30 or December 31 is read as the midnight
   after it, and a fraction under a nanosecond is dropped.
 - `now`, `promised` and `recall_margin_minutes` can't be null, and even an empty `promised` needs
@@ -43,6 +45,9 @@
   another place is quicker, or they're in different shifts. The wind doesn't limit travel.
 - In finding the crew with the fewest skills, a repeated skill counts once. If that leaves a tie,
   the crew that's listed first gets the job.
+- If jobs of one priority are crowded out, up to 11 other orders are tried for that priority, and
+  the one that fits most is kept. For the first ten priorities where some still are, the planner
+  also tries steering work away from the crews that they need.
 
 ### Promises
 - A promise needs no time to set out after `now`, since its crew may be on the way already.
@@ -53,6 +58,10 @@
 ### Begun visits
 - A recalled crew needs the descent's full time, even if it's only part of the way up. One that has
   started down, and can't finish safely, is in danger.
+- If the descent's limit is under the climb's or the work's, the safe times to start down, from `now`
+  on, may come in several unbroken runs. A recalled crew gets the run that gives the most of the
+  margin, and the latest on a tie. `descend_by` is that run's last minute less the margin, or its
+  first minute if that's later.
 - A row that was `in_danger`, and isn't due down yet, goes by the forecast. So a better forecast can
   end the alarm.
 

@@ -20,6 +20,7 @@ test "the README's library example works" {
   expect replanned[0] is :booked(moved) and moved.climb_at == 35
   expect changes(later, replanned)[0].why == :weather
 
+  // The README's example ends here.
   row = Promise { job: "Oil", crew: "Alpha", climb_at: 15, was_in_danger: true }
   expect plan(request.as_of(200, [row]))[0] is :begun(stuck) and stuck.status == :in_danger
   landed = Promise { ..row, landed_at: 190 }
