@@ -3,7 +3,7 @@ import ./clashes { is_crew_held }
 import ./crews { Departure }
 import ./request { Request }
 import ./rules {
-  climb_on_shift, is_next_promise, climb_and_down_in, sets_out, sets_out_in, was_last_at,
+  climb_and_down_in, climb_on_shift, is_next_promise, sets_out, sets_out_in, was_last_at,
 }
 import ./timeline { Span }
 
