@@ -183,6 +183,7 @@ pub proof fn status_is_borne_out(
   } else if visit.status is :recalled(by) {
     // Each minute that the crew has to spare is a time at which it could start down.
     prove every stop in by..=by + visit.spare_minutes { outlook.gets_down(stop) } by {
+      // Its way down from that minute is calm, and so harmless.
       calm_gets_down(outlook, stop)
     }
   }

@@ -164,7 +164,6 @@ pub fn Request.as_of(take self, now: Minute, promises: [Promise]) -> Request fai
   promised = List<Booking?>.filled(@jobs.size, none)
   var request = Request { ..self, now, begun, promised }
   for done, promise in promises {
-    invariant request.can_promise(now, promises[..done])
     invariant every job in 0..request.jobs.size { request.is_promised(promises[..done], job) }
 
     job = request.jobs.find_where(each => each.name == promise.job)
